@@ -1,0 +1,20 @@
+# Notes
+
+## Open questions about the spec
+- **Which list is the check word from?** The spec doesn't say. If it simply took the next turn, a
+  code that lost its last word would still alternate, and 1 in 256 of those would pass the check.
+  "Always detected" rules that out, so the check word comes from the *same* list as the word before
+  it. That's how a reader knows that the code has ended.
+- **"Differ in their opening letters"** is read as: no two words, in either list, begin with the
+  same three letters (the caller can change the three). It isn't read as giving each list its own
+  half of the alphabet.
+- **How small is a small misspelling?** Up to two edits, unless the caller says otherwise, and fewer
+  than half of the word's letters.
+
+## Rules that must always hold
+1. I get back exactly the bytes that I spelled, and as many of them, even none or all zeros.
+2. If I drop a word, repeat a word or swap two neighbors, I'm told. That includes the check word.
+3. If a word goes missing, I'm told where.
+4. My misspelling is mended only when a single word is closest, and never without my being told.
+5. No two words in the lists start alike or are spelled nearly alike, and all are from my vocabulary.
+6. The other side builds the same lists from the same vocabulary.

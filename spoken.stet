@@ -1,0 +1,3 @@
+// Spells bytes as words that are easy to tell apart, for people who compare a code aloud.
+
+pub module
