@@ -1,0 +1,77 @@
+// Turns bytes into numbered words and back, with no thought for how the words are spelled.
+//
+// Bytes take their words from the two lists in turn. The check word then comes from the same list
+// as the word before it, which marks the end. So the count of words decides which list each one is
+// from, and no code is still a code once it has lost or gained a word.
+
+must only panic explicitly
+
+// A list has a word for each byte, and a spare. With the spare, each of the 256 checksums has a
+// check word that differs from the word before it, so those two can't be swapped unnoticed.
+pub const list_size = 257
+const spare = 256
+
+pub type Side = Int where 0 <= it <= 1
+pub type Place = Int where 0 <= it < list_size
+
+// A word, as the list that it's in and its place there.
+pub data Symbol { side: Side, place: Place }
+
+// Why some words aren't a code. A position counts words from 0.
+pub type Flaw =
+  | broken_alternation(Size)  // The word at this position is from the wrong list.
+  | no_check_word             // The words alternate to the end, so the end is missing.
+  | wrong_check_word          // The lists are in order, so some word was taken for another.
+
+// One step of a CRC-8, with the polynomial 0x1d.
+fn mix(checksum: u8, byte: u8) -> u8 {
+  var bits = checksum ^ byte
+  for _ in 0..8 {
+    bits = if bits >= 0x80 { (bits <<% 1) ^ 0x1d } else { bits <<% 1 }
+  }
+
+  bits
+}
+
+pub fn checksum(seed: u8, bytes: [u8]) -> u8 {
+  var sum = seed
+  for byte in bytes { sum = mix(sum, byte) }
+  sum
+}
+
+// The check word is 1 to 256 places after the last word, counting around the end of its list. The
+// other bytes decide how far. No such distance is half way around 257 places, so it's never the
+// same in both directions.
+fn check_symbol(seed: u8, bytes: [u8]) -> Symbol {
+  last = bytes.last() else return Symbol { side: 1, place: spare }
+  others = bytes[..bytes.size - 1]
+  Symbol { side: others.size % 2, place: (Int(last) + 1 + checksum(seed, others)) % list_size }
+}
+
+// Returns a word for each byte, and then the check word.
+pub fn seal(seed: u8, bytes: [u8]) -> List<Symbol> {
+  var symbols = List<Symbol>()
+  for at, byte in bytes { symbols.push(Symbol { side: at % 2, place: byte }) }
+  symbols.push(check_symbol(seed, bytes))
+  symbols
+}
+
+// Returns the bytes that `seal` made these words from.
+pub fn open(seed: u8, symbols: [Symbol]) -> List<u8> fails Flaw {
+  check = symbols.last() else fail :no_check_word
+  body = symbols[..symbols.size - 1]
+  for at, symbol in body {
+    if symbol.side != at % 2 { fail :broken_alternation(at) }
+  }
+
+  if check.side == body.size % 2 { fail :no_check_word }
+
+  var bytes = List<u8>()
+  for symbol in body {
+    // The spare stands for no byte, so it was heard in place of another word.
+    bytes.push(u8.of(symbol.place) else fail :wrong_check_word)
+  }
+
+  if check != check_symbol(seed, bytes) { fail :wrong_check_word }
+  bytes
+}
