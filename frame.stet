@@ -34,8 +34,15 @@ fn mix(checksum: u8, byte: u8) -> u8 {
 }
 
 pub fn checksum(seed: u8, bytes: [u8]) -> u8 {
+  claim result == checksum_of(seed, bytes)
+
   var sum = seed
-  for byte in bytes { sum = mix(sum, byte) }
+  for at, byte in bytes {
+    invariant sum == checksum_of(seed, bytes[..at])
+
+    sum = mix(sum, byte)
+  }
+
   sum
 }
 
@@ -43,6 +50,8 @@ pub fn checksum(seed: u8, bytes: [u8]) -> u8 {
 // other bytes decide how far. No such distance is half way around 257 places, so it's never the
 // same in both directions.
 fn check_symbol(seed: u8, bytes: [u8]) -> Symbol {
+  claim is_check(result, seed, bytes)
+
   last = bytes.last() else return Symbol { side: 1, place: spare }
   others = bytes[..bytes.size - 1]
   Symbol { side: others.size % 2, place: (Int(last) + 1 + checksum(seed, others)) % list_size }
@@ -50,6 +59,8 @@ fn check_symbol(seed: u8, bytes: [u8]) -> Symbol {
 
 // Returns a word for each byte, and then the check word.
 pub fn seal(seed: u8, bytes: [u8]) -> List<Symbol> {
+  claim is_code(result, seed, bytes)
+
   var symbols = List<Symbol>()
   for at, byte in bytes { symbols.push(Symbol { side: at % 2, place: byte }) }
   symbols.push(check_symbol(seed, bytes))
@@ -58,6 +69,17 @@ pub fn seal(seed: u8, bytes: [u8]) -> List<Symbol> {
 
 // Returns the bytes that `seal` made these words from.
 pub fn open(seed: u8, symbols: [Symbol]) -> List<u8> fails Flaw {
+  claim if succeeds { is_code(symbols, seed, result) }
+  claim every bytes: List<u8> {
+    if is_code(symbols, seed, bytes) { succeeds and result == bytes }
+  }
+
+  claim every at in 0..symbols.size - 1 {
+    if breaks_at(symbols, at) { fails :broken_alternation(found) and found == at }
+  }
+
+  claim if alternates(symbols, symbols.size) { fails :no_check_word }
+
   check = symbols.last() else fail :no_check_word
   body = symbols[..symbols.size - 1]
   for at, symbol in body {
@@ -74,4 +96,56 @@ pub fn open(seed: u8, symbols: [Symbol]) -> List<u8> fails Flaw {
 
   if check != check_symbol(seed, bytes) { fail :wrong_check_word }
   bytes
+}
+
+// The format, as the claims describe it.
+
+pub spec fn checksum_of(seed: u8, bytes: [u8]) -> u8 {
+  last = bytes.last() else return seed
+  mix(checksum_of(seed, bytes[..bytes.size - 1]), last)
+}
+
+pub spec fn is_check(symbol: Symbol, seed: u8, bytes: [u8]) -> Bool {
+  last = bytes.last() else return symbol.side == 1 and symbol.place == 256
+  symbol.side == (bytes.size - 1) % 2
+    and symbol.place == (last + 1 + checksum_of(seed, bytes[..bytes.size - 1])) % 257
+}
+
+pub spec fn is_code(symbols: [Symbol], seed: u8, bytes: [u8]) -> Bool {
+  symbols.size == bytes.size + 1
+    and (every at in 0..bytes.size {
+      symbols[at].side == at % 2 and symbols[at].place == bytes[at]
+    })
+    and is_check(symbols[bytes.size], seed, bytes)
+}
+
+// Whether the first `count` words take the lists in turn.
+pub spec fn alternates(symbols: [Symbol], count: Int) -> Bool {
+  count <= symbols.size and every at in 0..count { symbols[at].side == at % 2 }
+}
+
+pub spec fn breaks_at(symbols: [Symbol], at: Int) -> Bool {
+  0 <= at < symbols.size and alternates(symbols, at) and symbols[at].side != at % 2
+}
+
+proof fn mix_loses_nothing(a: u8, b: u8, c: u8) {
+  require a != b
+
+  claim mix(a, c) != mix(b, c) and mix(c, a) != mix(c, b)
+}
+
+pub proof fn one_byte_changes_checksum(seed: u8, a: [u8], b: [u8], at: Int) {
+  require 0 <= at < a.size == b.size and a[at] != b[at]
+  require every other in 0..a.size { other == at or a[other] == b[other] }
+
+  claim checksum_of(seed, a) != checksum_of(seed, b)
+
+  end = a.size - 1
+  if at == end {
+    prove a[..end] == b[..end]
+    mix_loses_nothing(a[end], b[end], checksum_of(seed, a[..end]))
+  } else {
+    one_byte_changes_checksum(seed, a[..end], b[..end], at)
+    mix_loses_nothing(checksum_of(seed, a[..end]), checksum_of(seed, b[..end]), a[end])
+  }
 }
