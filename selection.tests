@@ -1,0 +1,59 @@
+const english: Str = embed "demo/vocabulary.txt"
+
+fn picked(vocabulary: Str, separation: Separation = Separation {}) -> Text {
+  select(vocabulary.split(',').list(), separation, 9).map(word => word.spelling).join(",")
+}
+
+test "words come back in order, as the vocabulary spelled them" {
+  expect picked("zebra,Tiger, walnut\r,Straße,हिन्दी") == "Straße,Tiger,walnut,zebra,हिन्दी"
+}
+
+test "what can't be said as one word is passed over" {
+  expect picked(",ox,cat's,ice cream,t-shirt,route66,a.m.,ti\u{3164}ger,walnut") == "walnut"
+}
+
+test "of two that clash, the one nearer to six letters stays" {
+  expect picked("carpenter,carrot") == "carrot"
+  expect picked("locket,pockets") == "locket"
+  expect picked("harp,carpet") == "carpet"
+  expect picked("rocket,pocketbook") == "rocket"
+}
+
+test "a word counts once, however it's written" {
+  expect not picked("tiger,TIGER,tiger").has(',')
+  expect not picked("\u{e9}clair,e\u{301}clair").has(',')
+}
+
+test "the caller can ask for more separation, or less" {
+  expect picked("carpenter,carrot", Separation { opening_size: 4 }) == "carpenter,carrot"
+  expect picked("locket,pockets", Separation { min_distance: 2 }) == "locket,pockets"
+  expect picked("kitten,sitting") == "kitten,sitting"
+  expect picked("kitten,sitting", Separation { min_distance: 4 }) == "kitten"
+  expect picked("山,川", Separation { opening_size: 1, min_distance: 1 }) == "山,川"
+  expect picked("tiger", Separation { opening_size: 1 << 56, min_distance: 1 << 56 }) == ""
+}
+
+// With so few letters, generated words often clash.
+const alphabet: [Str; 4] = ["a", "b", "c", "A"]
+
+type Letter = Int where 0 <= it < 4
+
+test "the vocabulary's order, repeats and case make no difference" (words: List<List<Letter>>) {
+  entries = words.map(word => word.map(letter => alphabet[letter]).join(""))
+  expected = picked(entries.join(","))
+  expect picked(entries.reversed().join(",")) == expected
+  expect picked((entries.sorted() + entries).join(",")) == expected
+  expect picked(entries.join(",").upper_ascii()) == expected.upper_ascii()
+}
+
+test "a real vocabulary gives well separated words from all over the alphabet" {
+  vocabulary = english.words().list()
+  words = select(vocabulary, Separation {}, 514)
+  expect words.size == 514
+  expect words.all(word => vocabulary.has(word.spelling))
+  expect Set.of(words.map(word => word.spelling[..3])).size == 514
+  expect Set.of(words.map(word => word.letters[0])).size >= 24
+  for i, word in words {
+    expect words[..i].all(other => distance(word.letters, other.letters, 2) is none)
+  }
+}
