@@ -6,6 +6,8 @@
 
 must only panic explicitly
 
+import ./problem { Problem }
+
 // A list has a word for each byte, and a spare. With the spare, each of the 256 checksums has a
 // check word that differs from the word before it, so those two can't be swapped unnoticed.
 pub const list_size = 257
@@ -16,12 +18,6 @@ pub type Place = Int where 0 <= it < list_size
 
 // A word, as the list that it's in and its place there.
 pub data Symbol { side: Side, place: Place }
-
-// Why some words aren't a code. A position counts words from 0.
-pub type Flaw =
-  | broken_alternation(Size)  // The word at this position is from the wrong list.
-  | no_check_word             // The words alternate to the end, so the end is missing.
-  | wrong_check_word          // The lists are in order, so some word was taken for another.
 
 // One step of a CRC-8, with the polynomial 0x1d.
 fn mix(checksum: u8, byte: u8) -> u8 {
@@ -68,7 +64,7 @@ pub fn seal(seed: u8, bytes: [u8]) -> List<Symbol> {
 }
 
 // Returns the bytes that `seal` made these words from.
-pub fn open(seed: u8, symbols: [Symbol]) -> List<u8> fails Flaw {
+pub fn open(seed: u8, symbols: [Symbol]) -> List<u8> fails Problem {
   claim if succeeds { is_code(symbols, seed, result) }
   claim every bytes: List<u8> {
     if is_code(symbols, seed, bytes) { succeeds and result == bytes }

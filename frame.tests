@@ -19,8 +19,8 @@ test "a dropped word is placed" (seed: u8, bytes: List<u8>) {
   for at in 0..=bytes.size {
     var symbols = seal(seed, bytes)
     symbols.remove(at)
-    flaw: Flaw = if at < bytes.size - 1 { :broken_alternation(at) } else { :no_check_word }
-    expect open(seed, symbols) fails flaw
+    expected: Problem = if at < bytes.size - 1 { :broken_alternation(at) } else { :no_check_word }
+    expect open(seed, symbols) fails expected
   }
 }
 

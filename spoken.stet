@@ -1,3 +1,93 @@
 // Spells bytes as words that are easy to tell apart, for people who compare a code aloud.
 
 pub module
+
+import unicode
+import ./frame { Symbol }
+import ./problem
+import ./selection { Word, letters_of }
+
+pub type Count = selection.Count
+
+pub type Problem = problem.Problem
+pub type Separation = selection.Separation
+
+// How many words a codebook has, in its two lists together.
+pub const word_count = 2 * frame.list_size
+
+// Only `found` words that are different enough from each other were found in a vocabulary.
+pub data TooFewWords { found: Size }
+
+TooFewWords is Shown {
+  fn text(self) -> Text {
+    "found {@found} of the {word_count} well separated words that are needed: "
+      + "add to the vocabulary, or lower opening_size or min_distance"
+  }
+}
+
+// Two lists of words. They're kept as one, in alphabetical order, in which the lists take turns.
+// So a word that's taken for its neighbor breaks the alternation, and the reader can say where.
+pub type Codebook {
+  entries: List<Word>,
+  // This depends on the words, so that a code from other lists is unlikely to pass the check.
+  seed: u8,
+} where entries.size == word_count
+
+Codebook is Equal
+
+// Builds the lists from a vocabulary, whose order, repeats and case make no difference. Entries
+// that are too short, or have anything but letters in them, are passed over.
+pub fn Codebook.new(vocabulary: [Str], separation: Separation = Separation {}) -> Codebook
+    fails TooFewWords {
+  entries = selection.select(vocabulary, separation, word_count)
+  if entries.size != word_count { fail TooFewWords { found: entries.size } }
+
+  var hash: u32 = 0
+  for word in entries { hash = word.hash(hash) }
+  Codebook { entries, seed: u8.wrap(hash) }
+}
+
+// Returns the words of both lists, in order. As a vocabulary, with the same separation, they make
+// this codebook again.
+pub fn Codebook.words(self) -> List<Text> { @entries.map(word => word.spelling) }
+
+// Returns the list for the first, third, fifth… byte, and the list for the others. Each has the
+// words for 0 to 255, and then one that's only ever a check word.
+pub fn Codebook.lists(self) -> (List<Text>, List<Text>) { (@list(0), @list(1)) }
+
+fn Codebook.list(self, side: frame.Side) -> List<Text> {
+  List.filled_by(frame.list_size, place => @spelling_of(Symbol { side, place }))
+}
+
+fn Codebook.spelling_of(self, symbol: Symbol) -> Text {
+  @entries[2 * symbol.place + symbol.side].spelling
+}
+
+fn symbol_at(index: Size) -> Symbol { Symbol { side: index % 2, place: index / 2 } }
+
+// Returns a word for each byte and then a check word, with spaces between them.
+pub fn Codebook.encode(self, bytes: [u8]) -> Text { @encode_words(bytes).join(" ") }
+
+// Returns the same words as a list.
+pub fn Codebook.encode_words(self, bytes: [u8]) -> List<Text> {
+  frame.seal(@seed, bytes).map(symbol => @spelling_of(symbol))
+}
+
+// Reads a code whose words have whitespace, hyphens, commas or periods between them.
+pub fn Codebook.decode(self, text: Str) -> List<u8> fails Problem {
+  @decode_words(unicode.split_where(text, is_gap).filter(word => not word.is_empty()))
+}
+
+fn is_gap(c: Char) -> Bool { c.is_space() or c is '-' | ',' | '.' }
+
+// Reads a code that's already split into words.
+pub fn Codebook.decode_words(self, typed: [Str]) -> List<u8> fails Problem {
+  var symbols = List<Symbol>()
+  for at, word in typed {
+    letters = letters_of(word)
+    index = @entries.find_where(entry => entry.letters == letters) else fail :unknown_word(at)
+    symbols.push(symbol_at(index))
+  }
+
+  frame.open(@seed, symbols)
+}

@@ -1,0 +1,80 @@
+import spoken { Codebook, TooFewWords }
+import ./helpers { ShortCode, english, english_words }
+
+test "the lists and the format stay as they are, so that old codes can be read" {
+  expect english.encode([]) == "zombie"
+  expect english.encode([0, 0, 0]) == "ability absent ability beggar"
+  expect english.encode([0xc0, 0xff, 0xee, 0x42]) == "second zigzag vector enigma network"
+}
+
+test "every byte has its own word in each list" {
+  (first, second) = english.lists()
+  expect Set.of(first + second).size == 514
+  for byte in 0..256 {
+    words = english.encode_words([u8(byte), u8(byte)])
+    expect words[0] == first[byte] and words[1] == second[byte] and second.has(words[2])
+    expect english.decode_words(words) == [u8(byte), u8(byte)]
+  }
+}
+
+test "bytes come back exactly" (bytes: List<u8>) {
+  expect english.decode(english.encode(bytes)) == bytes
+}
+
+test "zeros keep their count" {
+  zeros = List.filled(each(0, 1, 2, 255, 256, 257, 1000), u8(0))
+  expect english.decode(english.encode(zeros)) == zeros
+}
+
+test "case, and what's between the words, make no difference" {
+  gap = each("  ", "-", ", ", ".", "\r\n", "\u{a0}")
+  text = english.encode_words([1, 2, 3]).join(gap).upper_ascii()
+  expect english.decode("{gap}{text}{gap}") == [1, 2, 3]
+}
+
+test "no words aren't the code for no bytes" {
+  expect english.decode(each("", " - ")) fails :no_check_word
+}
+
+test "dropping, repeating or swapping words is noticed" (bytes: ShortCode) {
+  words = english.encode_words(bytes)
+  for at in 0..words.size {
+    expect english.decode_words(words[..at] + words[at + 1..]) fails _
+    expect english.decode_words(words[..=at] + words[at..]) fails _
+    expect english.decode_words(words[..at]) fails :no_check_word
+    if at > 0 {
+      var swapped = copy words
+      swapped.swap(at - 1, at)
+      expect english.decode_words(swapped) fails _
+    }
+  }
+}
+
+test "the message says where a word went missing" {
+  var words = english.encode_words([1, 2, 3, 4, 5])
+  words.remove(2)
+  expect english.decode_words(words) fails :broken_alternation(2)
+  expect "{spoken.Problem.broken_alternation(2)}".starts_with("the alternation breaks at word 3:")
+}
+
+test "a stranger's word is placed" {
+  var words = english.encode_words([1, 2, 3])
+  words[1] = "qqqqqq"
+  expect english.decode_words(words) fails :unknown_word(1)
+}
+
+test "a codebook's own words make it again" {
+  expect Codebook(english.words().reversed()) == english
+  expect Codebook(english_words().reversed()) == english
+}
+
+test "a vocabulary that's too small is refused" {
+  expect Codebook([]) fails TooFewWords { found: 0 }
+  expect Codebook(english.words()[1..]) fails TooFewWords { found: 513 }
+}
+
+// Each word moves up by one place in its list, so the check word would move with the byte's word.
+test "a code from slightly different lists is refused" {
+  other = Codebook(english.words()[2..] + ["zzzqqq", "zzyxxx"])
+  expect other.decode(english.encode([9])) fails :wrong_check_word
+}
