@@ -4,6 +4,7 @@ pub module
 
 import unicode
 import ./frame { Symbol }
+import ./lookup
 import ./problem
 import ./selection { Word, letters_of }
 
@@ -73,7 +74,8 @@ pub fn Codebook.encode_words(self, bytes: [u8]) -> List<Text> {
   frame.seal(@seed, bytes).map(symbol => @spelling_of(symbol))
 }
 
-// Reads a code whose words have whitespace, hyphens, commas or periods between them.
+// Reads a code whose words have whitespace, hyphens, commas or periods between them. A word may be
+// cut short, as long as no other word starts the same way.
 pub fn Codebook.decode(self, text: Str) -> List<u8> fails Problem {
   @decode_words(unicode.split_where(text, is_gap).filter(word => not word.is_empty()))
 }
@@ -84,10 +86,22 @@ fn is_gap(c: Char) -> Bool { c.is_space() or c is '-' | ',' | '.' }
 pub fn Codebook.decode_words(self, typed: [Str]) -> List<u8> fails Problem {
   var symbols = List<Symbol>()
   for at, word in typed {
-    letters = letters_of(word)
-    index = @entries.find_where(entry => entry.letters == letters) else fail :unknown_word(at)
-    symbols.push(symbol_at(index))
+    match lookup.find(@entries, letters_of(word)) {
+      :start_of(index) => symbols.push(symbol_at(index))
+      :several(indexes) => fail :ambiguous_word(at, @spellings_at(indexes))
+      :nothing => fail :unknown_word(at)
+    }
   }
 
   frame.open(@seed, symbols)
+}
+
+// Returns the words that begin with what has been typed, in alphabetical order. They're from both
+// lists, since offering only the word that fits would help someone to enter a code that's wrong.
+pub fn Codebook.completions(self, typed: Str) -> List<Text> {
+  @spellings_at(lookup.starting_with(@entries, letters_of(typed)))
+}
+
+fn Codebook.spellings_at(self, indexes: [Size]) -> List<Text> {
+  indexes.map(index => @entries[index].spelling)
 }

@@ -1,0 +1,39 @@
+import spoken { Codebook, Separation }
+import ./helpers { ShortCode, english }
+
+test "each word may be cut to three letters or more" (bytes: ShortCode, size: u8) {
+  words = english.encode_words(bytes).map(word => word.first_bytes(3 + Int(size) % 6))
+  expect english.decode_words(words) == bytes
+}
+
+test "a shorter start will do if only one word has it" {
+  expect english.decode("se-zi-ve-en-ne") fails :ambiguous_word(0, _)
+  expect english.decode("sec zi vec eni net") == [0xc0, 0xff, 0xee, 0x42]
+  expect english.decode("sec z vec eni net") fails :ambiguous_word(1, candidates)
+    and candidates == ["zenith", "zigzag", "zodiac", "zombie"]
+}
+
+test "an empty word isn't an abbreviation" {
+  expect english.decode_words([each("", " ")]) fails :unknown_word(0)
+}
+
+test "completions narrow as letters are typed" {
+  expect english.completions("") == english.words()
+  expect english.completions("Zo") == ["zodiac", "zombie"]
+  expect english.completions("zom") == ["zombie"]
+  expect english.completions("zombie") == ["zombie"]
+  expect english.completions("zombies").is_empty()
+}
+
+test "letters needn't be Latin, and are counted as letters and not as bytes" {
+  greek = "αβγδεζηθικλμνξοπρστυφχψω".char_list()
+  vocabulary = greek.flat_map(a => greek.map(b => "{a}{b}ός"))
+  book = Codebook(vocabulary, Separation { opening_size: 2, min_distance: 1 })
+  words = book.encode_words([1, 2, 3])
+  expect words.all(word => vocabulary.has(word))
+  expect book.decode_words(words.map(word => word[..4])) == [1, 2, 3]
+
+  // A final sigma is the same letter as a capital one, and an accent may be typed after its letter.
+  capitals = words.map(word => "{word[..4]}Ο\u{301}Σ")
+  expect book.decode_words(capitals) == [1, 2, 3]
+}
