@@ -3,11 +3,13 @@
 // It always searches both lists. If it tried only the list whose turn it is, then after a dropped
 // word it could find a likeness there, and hide the break.
 
+import ./edits { distance }
 import ./selection { Word }
 
 // What was found, as indexes in the words that were searched.
 pub type Found =
   | start_of(Size)  // It's the whole word, or a start that no other word has.
+  | closest(Size)   // It starts no word, and is a small misspelling of this one.
   | several(List<Size>)
   | nothing
 
@@ -20,12 +22,33 @@ pub fn starting_with(words: [Word], typed: [Char]) -> List<Size> {
   found
 }
 
-pub fn find(words: [Word], typed: [Char]) -> Found {
+// Returns the words that are the fewest edits away, and how many edits that is. There are none if
+// it would be more than `max_edits`.
+fn nearest(words: [Word], typed: [Char], max_edits: Size) -> (List<Size>, Size) {
+  var found = List<Size>(), fewest = max_edits
+  for index, word in words {
+    edits = distance(word.letters, typed, max_edits) else continue
+    if edits < fewest {
+      found.clear()
+      fewest = edits
+    }
+
+    if edits == fewest { found.push(index) }
+  }
+
+  (found, fewest)
+}
+
+// Most of a word has to be right, or almost any two letters would be mended into a short one.
+fn is_small_slip(word: Word, edits: Size) -> Bool { 2 * edits < word.letters.size }
+
+pub fn find(words: [Word], typed: [Char], max_edits: Size) -> Found {
   if typed.is_empty() { return :nothing }
   starts = starting_with(words, typed)
-  match starts {
-    [] => :nothing
-    [only] => :start_of(only)
-    else => :several(starts)
-  }
+  if starts.size == 1 { return :start_of(starts[0]) }
+  if starts.size > 1 { return :several(starts) }
+
+  (near, edits) = nearest(words, typed, max_edits)
+  if not near.any(index => is_small_slip(words[index], edits)) { return :nothing }
+  if near.size == 1 { :closest(near[0]) } else { :several(near) }
 }

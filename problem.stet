@@ -1,6 +1,6 @@
 // Why some words couldn't be read. A position counts words from 0.
 pub type Problem =
-  | unknown_word(Size)                // The word at this position is in neither list.
+  | unknown_word(Size)                // The word at this position is like none in the lists.
   | ambiguous_word(Size, List<Text>)  // The word at this position could be any of these.
   | broken_alternation(Size)          // The word at this position is from the wrong list.
   | no_check_word                     // The words alternate to the end, so the end is missing.

@@ -26,6 +26,16 @@ TooFewWords is Shown {
   }
 }
 
+// The word at position `at`, counting from 0, was typed as `typed` and read as `word`.
+pub data Mending { at: Size, typed: Text, word: Text }
+
+// The bytes that were read. It's a variant so that a caller can't overlook a mending.
+pub type Reading =
+  | exact(List<u8>)  // Each word was spelled right, in full or cut short.
+  | mended(List<u8>, List<Mending>)
+
+pub const default_max_edits = 2
+
 // Two lists of words. They're kept as one, in alphabetical order, in which the lists take turns.
 // So a word that's taken for its neighbor breaks the alternation, and the reader can say where.
 pub type Codebook {
@@ -75,25 +85,33 @@ pub fn Codebook.encode_words(self, bytes: [u8]) -> List<Text> {
 }
 
 // Reads a code whose words have whitespace, hyphens, commas or periods between them. A word may be
-// cut short, as long as no other word starts the same way.
-pub fn Codebook.decode(self, text: Str) -> List<u8> fails Problem {
-  @decode_words(unicode.split_where(text, is_gap).filter(word => not word.is_empty()))
+// cut short, as long as no other word starts the same way. One that's misspelled by up to
+// `max_edits` edits is mended, if a single word is closest and most of that word was typed right.
+pub fn Codebook.decode(self, text: Str, max_edits: Size = default_max_edits) -> Reading
+    fails Problem {
+  @decode_words(unicode.split_where(text, is_gap).filter(word => not word.is_empty()), max_edits)
 }
 
 fn is_gap(c: Char) -> Bool { c.is_space() or c is '-' | ',' | '.' }
 
 // Reads a code that's already split into words.
-pub fn Codebook.decode_words(self, typed: [Str]) -> List<u8> fails Problem {
-  var symbols = List<Symbol>()
-  for at, word in typed {
-    match lookup.find(@entries, letters_of(word)) {
+pub fn Codebook.decode_words(self, words: [Str], max_edits: Size = default_max_edits) -> Reading
+    fails Problem {
+  var symbols = List<Symbol>(), mendings = List<Mending>()
+  for at, typed in words {
+    match lookup.find(@entries, letters_of(typed), max_edits) {
       :start_of(index) => symbols.push(symbol_at(index))
+      :closest(index) => {
+        symbols.push(symbol_at(index))
+        mendings.push(Mending { at, typed, word: @entries[index].spelling })
+      }
       :several(indexes) => fail :ambiguous_word(at, @spellings_at(indexes))
       :nothing => fail :unknown_word(at)
     }
   }
 
-  frame.open(@seed, symbols)
+  bytes = frame.open(@seed, symbols)
+  if mendings.is_empty() { :exact(bytes) } else { :mended(bytes, mendings) }
 }
 
 // Returns the words that begin with what has been typed, in alphabetical order. They're from both

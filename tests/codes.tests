@@ -13,23 +13,23 @@ test "every byte has its own word in each list" {
   for byte in 0..256 {
     words = english.encode_words([u8(byte), u8(byte)])
     expect words[0] == first[byte] and words[1] == second[byte] and second.has(words[2])
-    expect english.decode_words(words) == [u8(byte), u8(byte)]
+    expect english.decode_words(words) == :exact([u8(byte), u8(byte)])
   }
 }
 
 test "bytes come back exactly" (bytes: List<u8>) {
-  expect english.decode(english.encode(bytes)) == bytes
+  expect english.decode(english.encode(bytes)) == :exact(bytes)
 }
 
 test "zeros keep their count" {
   zeros = List.filled(each(0, 1, 2, 255, 256, 257, 1000), u8(0))
-  expect english.decode(english.encode(zeros)) == zeros
+  expect english.decode(english.encode(zeros)) == :exact(zeros)
 }
 
 test "case, and what's between the words, make no difference" {
   gap = each("  ", "-", ", ", ".", "\r\n", "\u{a0}")
   text = english.encode_words([1, 2, 3]).join(gap).upper_ascii()
-  expect english.decode("{gap}{text}{gap}") == [1, 2, 3]
+  expect english.decode("{gap}{text}{gap}") == :exact([1, 2, 3])
 }
 
 test "no words aren't the code for no bytes" {

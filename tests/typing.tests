@@ -3,12 +3,12 @@ import ./helpers { ShortCode, english }
 
 test "each word may be cut to three letters or more" (bytes: ShortCode, size: u8) {
   words = english.encode_words(bytes).map(word => word.first_bytes(3 + Int(size) % 6))
-  expect english.decode_words(words) == bytes
+  expect english.decode_words(words) == :exact(bytes)
 }
 
 test "a shorter start will do if only one word has it" {
   expect english.decode("se-zi-ve-en-ne") fails :ambiguous_word(0, _)
-  expect english.decode("sec zi vec eni net") == [0xc0, 0xff, 0xee, 0x42]
+  expect english.decode("sec zi vec eni net") == :exact([0xc0, 0xff, 0xee, 0x42])
   expect english.decode("sec z vec eni net") fails :ambiguous_word(1, candidates)
     and candidates == ["zenith", "zigzag", "zodiac", "zombie"]
 }
@@ -31,9 +31,9 @@ test "letters needn't be Latin, and are counted as letters and not as bytes" {
   book = Codebook(vocabulary, Separation { opening_size: 2, min_distance: 1 })
   words = book.encode_words([1, 2, 3])
   expect words.all(word => vocabulary.has(word))
-  expect book.decode_words(words.map(word => word[..4])) == [1, 2, 3]
+  expect book.decode_words(words.map(word => word[..4])) == :exact([1, 2, 3])
 
   // A final sigma is the same letter as a capital one, and an accent may be typed after its letter.
   capitals = words.map(word => "{word[..4]}Ο\u{301}Σ")
-  expect book.decode_words(capitals) == [1, 2, 3]
+  expect book.decode_words(capitals) == :exact([1, 2, 3])
 }

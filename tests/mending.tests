@@ -1,0 +1,64 @@
+import spoken { Mending }
+import ./helpers { english }
+
+const coffee: List<u8> = [0xc0, 0xff, 0xee, 0x42]
+
+test "each mending is reported, as it was typed" {
+  expect english.decode("Secnod zig vector enigma netwerks") == :mended(coffee, [
+    Mending { at: 0, typed: "Secnod", word: "second" },
+    Mending { at: 4, typed: "netwerks", word: "network" },
+  ])
+}
+
+test "the caller can mend less, or nothing" {
+  expect english.decode("secnod zigzag vector enigma netwerks", 1) fails :unknown_word(4)
+  expect english.decode("secnod zigzag vector enigma netwerks", 0) fails :unknown_word(0)
+}
+
+test "a tie is refused, even where the check word would settle it" {
+  expect english.decode("second zigzag vectex enigma network") fails :ambiguous_word(2, words)
+    and words == ["vector", "vortex"]
+}
+
+test "mending doesn't hide a dropped word" {
+  expect english.decode("second vectro enigma network") fails :broken_alternation(1)
+}
+
+test "a word that's mended into the wrong one is caught" {
+  expect english.decode("second zigzag vextex enigma network") fails :wrong_check_word
+}
+
+test "a very long word is unknown" {
+  expect english.decode("z".repeat(100_000)) fails :unknown_word(0)
+}
+
+fn slips(word: Str, letter: Char) -> List<Text> {
+  var found = List<Text>()
+  for at in 0..=word.size {
+    (before, rest) = (word[..at], word[at..])
+    found.push("{before}{letter}{rest}")
+    if rest.size >= 1 {
+      found.append(["{before}{letter}{rest[1..]}", "{before}{rest[1..]}"])
+    }
+
+    if rest.size >= 2 { found.push("{before}{rest[1..2]}{rest[..1]}{rest[2..]}") }
+  }
+
+  found
+}
+
+test "one slip in any word never stops it from being read" (byte: u8, letter: u8) {
+  words = english.encode_words([byte, byte])
+  for at, word in words {
+    for typed in slips(word, Char('a' + letter % 26)) {
+      var heard = copy words
+      heard[at] = typed
+      expect english.decode_words(heard)
+        == if word.starts_with(typed) {
+          :exact([byte, byte])
+        } else {
+          :mended([byte, byte], [Mending { at, typed, word }])
+        }
+    }
+  }
+}
