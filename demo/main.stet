@@ -1,0 +1,41 @@
+// A program that uses the package. It spells a pairing code, and reads back what people might type.
+import codec
+import spoken { Codebook }
+
+const vocabulary: Str = embed "vocabulary.txt"
+
+fn read_back(book: Codebook, typed: Str) {
+  Console.print("> {typed}")
+  reading = book.decode(typed) catch problem {
+    Console.print("  refused: {problem}")
+    if problem is :ambiguous_word(_, words) {
+      Console.print("  did you mean {words.join(" or ")}?")
+    }
+
+    return
+  }
+
+  match reading {
+    :exact(bytes) => Console.print("  {codec.hex(bytes)}")
+    :mended(bytes, mendings) => {
+      for mending in mendings { Console.print("  read {mending.typed} as {mending.word}") }
+      Console.print("  {codec.hex(bytes)}")
+    }
+  }
+}
+
+fn main() {
+  book = Codebook(vocabulary.words().list())
+  code = book.encode([0xc0, 0xff, 0xee, 0x42])
+  Console.print("Say: {code}")
+
+  read_back(book, code)
+  read_back(book, "SEC-ZIG-VEC-ENI-NET")
+  read_back(book, "secnod zigzag vector enigma network")
+  read_back(book, "second zigzag vectex enigma network")
+  read_back(book, "second zigzag enigma network")
+  read_back(book, "second zigzag vector enigma")
+  read_back(book, "second zigzag vector network enigma")
+
+  Console.print("ve… could be {book.completions("ve").join(", ")}")
+}

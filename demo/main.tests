@@ -1,0 +1,28 @@
+import system { FakeLog, FakeStdout }
+
+test "the demo reads what it can, and says why it refuses the rest" {
+  var stdout = FakeStdout.new()
+  code = with Console = edit stdout, Log = FakeLog.new() { main() }
+  expect code == 0
+  expect stdout.out.utf8_lossy() == """
+    Say: second zigzag vector enigma network
+    > second zigzag vector enigma network
+      c0ffee42
+    > SEC-ZIG-VEC-ENI-NET
+      c0ffee42
+    > secnod zigzag vector enigma network
+      read secnod as second
+      c0ffee42
+    > second zigzag vectex enigma network
+      refused: word 3 could be any of 2 words
+      did you mean vector or vortex?
+    > second zigzag enigma network
+      refused: the alternation breaks at word 3: a word is missing, repeated, swapped or misheard there
+    > second zigzag vector enigma
+      refused: the code has no check word: a word is missing or misheard at the end
+    > second zigzag vector network enigma
+      refused: the check word doesn't match: a word is wrong or out of place, or the word lists differ
+    ve… could be vector, velvet, verdict, veteran
+
+    """
+}
