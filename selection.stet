@@ -19,6 +19,7 @@ pub data Separation {
 
 // A word is shown as the vocabulary spelled it, and compared by its letters.
 pub type Word { pub readonly spelling: Text, pub readonly letters: List<Char> }
+  claim @letters == letters_of(@spelling)
 
 pub fn Word.new(spelling: Str) -> Word { Word { spelling, letters: letters_of(spelling) } }
 
@@ -37,6 +38,15 @@ pub fn letters_of(text: Str) -> List<Char> { unicode.name_key(text).char_list() 
 // Two people have to get the same words, so these don't depend on the vocabulary's order. For the
 // same reason, any change to which words are picked makes the codes of earlier versions unreadable.
 pub fn select(vocabulary: [Str], separation: Separation, count: Size) -> List<Word> {
+  claim every word in result { word.letters.size >= separation.opening_size }
+  claim every word in result {
+    any entry in vocabulary { word.spelling == unicode.trim(entry) }
+  }
+
+  claim every i, a in result {
+    every j, b in result { i == j or are_apart(a.letters, b.letters, separation) }
+  }
+
   var chosen = List<Word>()
   for word in best_first(vocabulary) {
     if chosen.size == count { break }
@@ -96,4 +106,14 @@ fn can_slip_into_start(word: [Char], other: [Char], slips: Size) -> Bool {
   }
 
   false
+}
+
+// The distance is the same in both directions, but that's only tested, so this allows either.
+pub spec fn are_apart(a: [Char], b: [Char], separation: Separation) -> Bool {
+  opening = separation.opening_size
+  too_near = separation.min_distance - 1
+  opening <= a.size
+    and opening <= b.size
+    and a[..opening] != b[..opening]
+    and (distance(a, b, too_near) is none or distance(b, a, too_near) is none)
 }
