@@ -1,5 +1,67 @@
 // The laws that compare what was spelled with what is read. This file is only here for its proofs.
 import ./frame { Symbol, open, seal }
+import ./spoken { Codebook, Problem }
+
+// Each of these spells some bytes, does something to the words and reads them.
+
+pub fn read_unchanged(book: Codebook, bytes: [u8], max_edits: Size) -> spoken.Reading
+    fails Problem {
+  claim succeeds and result is :exact(read) and read == bytes
+
+  spec code = seal(book.seed, bytes)
+  words = book.encode_words(bytes)
+  prove book.spells(words, code)
+  book.decode_words(words, max_edits)
+}
+
+pub fn read_with_drop(book: Codebook, bytes: [u8], at: Size, max_edits: Size) fails Problem {
+  require at <= bytes.size
+
+  claim if at < bytes.size - 1 {
+    fails :broken_alternation(found) and found == at
+  } else {
+    fails :no_check_word
+  }
+
+  var words = book.encode_words(bytes)
+  words.remove(at)
+  spec heard = seal(book.seed, bytes).without(at)
+  prove book.spells(words, heard)
+  proof a_dropped_word_is_placed(book.seed, bytes, heard, at)
+  _ = book.decode_words(words, max_edits)
+}
+
+pub fn repeat_is_refused(book: Codebook, bytes: [u8], at: Size, max_edits: Size) -> Bool {
+  require at <= bytes.size
+
+  claim result
+
+  var words = book.encode_words(bytes)
+  words.insert(at, words[at])
+  spec code = seal(book.seed, bytes)
+  spec heard = code[..at] + [code[at]] + code[at..]
+  prove book.spells(words, heard)
+  proof an_extra_word_is_noticed(book.seed, bytes, heard, at)
+  _ = book.decode_words(words, max_edits) catch _ { return true }
+  false
+}
+
+pub fn swap_is_refused(book: Codebook, bytes: [u8], at: Size, max_edits: Size) -> Bool {
+  require at < bytes.size
+
+  claim result
+
+  var words = book.encode_words(bytes)
+  words.swap(at, at + 1)
+  spec code = seal(book.seed, bytes)
+  spec heard = code.with_item_at(at, code[at + 1]).with_item_at(at + 1, code[at])
+  prove book.spells(words, heard)
+  proof swapped_neighbors_are_noticed(book.seed, bytes, heard, at)
+  _ = book.decode_words(words, max_edits) catch _ { return true }
+  false
+}
+
+// The same laws for numbered words, and two that go further.
 
 pub proof fn bytes_come_back(seed: u8, bytes: [u8]) { claim open(seed, seal(seed, bytes)) == bytes }
 

@@ -38,17 +38,12 @@ pub fn letters_of(text: Str) -> List<Char> { unicode.name_key(text).char_list() 
 // Two people have to get the same words, so these don't depend on the vocabulary's order. For the
 // same reason, any change to which words are picked makes the codes of earlier versions unreadable.
 pub fn select(vocabulary: [Str], separation: Separation, count: Size) -> List<Word> {
-  claim every word in result { word.letters.size >= separation.opening_size }
-  claim every word in result {
-    any entry in vocabulary { word.spelling == unicode.trim(entry) }
-  }
-
-  claim every i, a in result {
-    every j, b in result { i == j or are_apart(a.letters, b.letters, separation) }
-  }
+  claim is_selection(result, vocabulary, separation)
 
   var chosen = List<Word>()
   for word in best_first(vocabulary) {
+    invariant is_selection(chosen, vocabulary, separation)
+
     if chosen.size == count { break }
     if is_usable(word, separation) and fits_among(word, chosen, separation) { chosen.push(word) }
   }
@@ -58,6 +53,8 @@ pub fn select(vocabulary: [Str], separation: Separation, count: Size) -> List<Wo
 }
 
 fn best_first(vocabulary: [Str]) -> List<Word> {
+  claim every word in result { is_from(word, vocabulary) }
+
   var words = vocabulary.map(entry => Word(unicode.trim(entry)))
   words.sort_by(word => (word.letters[..], word.spelling[..]))
   words.sort_by_int(rank)
@@ -106,6 +103,18 @@ fn can_slip_into_start(word: [Char], other: [Char], slips: Size) -> Bool {
   }
 
   false
+}
+
+pub spec fn is_selection(words: [Word], vocabulary: [Str], separation: Separation) -> Bool {
+  every i, word in words {
+    word.letters.size >= separation.opening_size
+      and is_from(word, vocabulary)
+      and every j, other in words { i == j or are_apart(word.letters, other.letters, separation) }
+  }
+}
+
+pub spec fn is_from(word: Word, vocabulary: [Str]) -> Bool {
+  any entry in vocabulary { word.spelling == unicode.trim(entry) }
 }
 
 // The distance is the same in both directions, but that's only tested, so this allows either.

@@ -41,8 +41,12 @@ pub const default_max_edits = 2
 pub type Codebook {
   entries: List<Word>,
   // This depends on the words, so that a code from other lists is unlikely to pass the check.
-  seed: u8,
+  internal readonly seed: u8,
 } where entries.size == word_count
+  // A word that's typed in full can't be the start of another.
+  claim every index, word in @entries {
+    word.letters.size > 0 and lookup.is_only_start(@entries, word.letters, index)
+  }
 
 Codebook is Equal
 
@@ -50,6 +54,10 @@ Codebook is Equal
 // that are too short, or have anything but letters in them, are passed over.
 pub fn Codebook.new(vocabulary: [Str], separation: Separation = Separation {}) -> Codebook
     fails TooFewWords {
+  claim if succeeds {
+    selection.is_selection(result.entries, vocabulary, separation)
+  }
+
   entries = selection.select(vocabulary, separation, word_count)
   if entries.size != word_count { fail TooFewWords { found: entries.size } }
 
@@ -81,6 +89,8 @@ pub fn Codebook.encode(self, bytes: [u8]) -> Text { @encode_words(bytes).join(" 
 
 // Returns the same words as a list.
 pub fn Codebook.encode_words(self, bytes: [u8]) -> List<Text> {
+  claim @spells(result, frame.seal(@seed, bytes))
+
   frame.seal(@seed, bytes).map(symbol => @spelling_of(symbol))
 }
 
@@ -97,6 +107,28 @@ fn is_gap(c: Char) -> Bool { c.is_space() or c is '-' | ',' | '.' }
 // Reads a code that's already split into words.
 pub fn Codebook.decode_words(self, words: [Str], max_edits: Size = default_max_edits) -> Reading
     fails Problem {
+  claim if succeeds {
+    match result {
+      :exact(bytes) => @is_fair_code(words, frame.seal(@seed, bytes), max_edits, [])
+      :mended(bytes, mendings) =>
+        @is_fair_code(words, frame.seal(@seed, bytes), max_edits, mendings)
+    }
+  }
+
+  (symbols, mendings) = @recognize(words, max_edits)
+  bytes = frame.open(@seed, symbols)
+  if mendings.is_empty() { :exact(bytes) } else { :mended(bytes, mendings) }
+}
+
+// Works out which word each one is, with no thought for their order.
+fn Codebook.recognize(self, words: [Str], max_edits: Size) -> (List<Symbol>, List<Mending>)
+    fails Problem {
+  claim every meant: List<Symbol> {
+    if @spells(words, meant) { succeeds and result.0 == meant and result.1.is_empty() }
+  }
+
+  claim if succeeds { @is_fair_code(words, result.0, max_edits, result.1) }
+
   var symbols = List<Symbol>(), mendings = List<Mending>()
   for at, typed in words {
     match lookup.find(@entries, letters_of(typed), max_edits) {
@@ -110,8 +142,7 @@ pub fn Codebook.decode_words(self, words: [Str], max_edits: Size = default_max_e
     }
   }
 
-  bytes = frame.open(@seed, symbols)
-  if mendings.is_empty() { :exact(bytes) } else { :mended(bytes, mendings) }
+  (symbols, mendings)
 }
 
 // Returns the words that begin with what has been typed, in alphabetical order. They're from both
@@ -122,4 +153,42 @@ pub fn Codebook.completions(self, typed: Str) -> List<Text> {
 
 fn Codebook.spellings_at(self, indexes: [Size]) -> List<Text> {
   indexes.map(index => @entries[index].spelling)
+}
+
+// The claims above are written in these terms.
+
+// Whether these are the symbols' words, in full.
+internal spec fn Codebook.spells(self, words: [Str], symbols: [Symbol]) -> Bool {
+  words.size == symbols.size and every at, symbol in symbols {
+    words[at] == @entries[2 * symbol.place + symbol.side].spelling
+  }
+}
+
+spec fn Codebook.is_fair_code(
+  self,
+  words: [Str],
+  symbols: [Symbol],
+  max_edits: Size,
+  mendings: [Mending],
+) -> Bool {
+  words.size == symbols.size
+    and every at, symbol in symbols { @is_fair_reading(words[at], at, symbol, max_edits, mendings) }
+}
+
+// What was typed starts this word and no other, or else this word alone is closest and the mending
+// is reported.
+spec fn Codebook.is_fair_reading(
+  self,
+  typed: Str,
+  at: Int,
+  symbol: Symbol,
+  max_edits: Size,
+  mendings: [Mending],
+) -> Bool {
+  index = 2 * symbol.place + symbol.side
+  lookup.is_only_start(@entries, letters_of(typed), index)
+    or (lookup.is_only_closest(@entries, letters_of(typed), max_edits, index)
+      and any mending in mendings {
+        mending.at == at and mending.typed == typed and mending.word == @entries[index].spelling
+      })
 }
