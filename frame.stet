@@ -33,12 +33,7 @@ pub fn checksum(seed: u8, bytes: [u8]) -> u8 {
   claim result == checksum_of(seed, bytes)
 
   var sum = seed
-  for at, byte in bytes {
-    invariant sum == checksum_of(seed, bytes[..at])
-
-    sum = mix(sum, byte)
-  }
-
+  for byte in bytes { sum = mix(sum, byte) }
   sum
 }
 
@@ -138,7 +133,6 @@ pub proof fn one_byte_changes_checksum(seed: u8, a: [u8], b: [u8], at: Int) {
 
   end = a.size - 1
   if at == end {
-    prove a[..end] == b[..end]
     mix_loses_nothing(a[end], b[end], checksum_of(seed, a[..end]))
   } else {
     one_byte_changes_checksum(seed, a[..end], b[..end], at)

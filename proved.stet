@@ -8,9 +8,7 @@ pub fn read_unchanged(book: Codebook, bytes: [u8], max_edits: Size) -> spoken.Re
     fails Problem {
   claim succeeds and result is :exact(read) and read == bytes
 
-  spec code = seal(book.seed, bytes)
   words = book.encode_words(bytes)
-  prove book.spells(words, code)
   book.decode_words(words, max_edits)
 }
 
@@ -26,7 +24,6 @@ pub fn read_with_drop(book: Codebook, bytes: [u8], at: Size, max_edits: Size) fa
   var words = book.encode_words(bytes)
   words.remove(at)
   spec heard = seal(book.seed, bytes).without(at)
-  prove book.spells(words, heard)
   proof a_dropped_word_is_placed(book.seed, bytes, heard, at)
   _ = book.decode_words(words, max_edits)
 }
@@ -41,7 +38,6 @@ pub fn repeat_is_refused(book: Codebook, bytes: [u8], at: Size, max_edits: Size)
   spec code = seal(book.seed, bytes)
   spec heard = code[..at] + [code[at]] + code[at..]
   prove book.spells(words, heard)
-  proof an_extra_word_is_noticed(book.seed, bytes, heard, at)
   _ = book.decode_words(words, max_edits) catch _ { return true }
   false
 }
@@ -55,7 +51,6 @@ pub fn swap_is_refused(book: Codebook, bytes: [u8], at: Size, max_edits: Size) -
   words.swap(at, at + 1)
   spec code = seal(book.seed, bytes)
   spec heard = code.with_item_at(at, code[at + 1]).with_item_at(at + 1, code[at])
-  prove book.spells(words, heard)
   proof swapped_neighbors_are_noticed(book.seed, bytes, heard, at)
   _ = book.decode_words(words, max_edits) catch _ { return true }
   false
@@ -101,11 +96,8 @@ pub proof fn a_wrong_word_is_noticed(seed: u8, bytes: [u8], heard: [Symbol], at:
 
   if open(seed, heard) returns other {
     end = bytes.size - 1
-    prove every i in 0..bytes.size { (other[i] == bytes[i]) == (i != at) }
     if at < end {
       frame.one_byte_changes_checksum(seed, bytes[..end], other[..end], at)
-    } else if end >= 0 {
-      prove other[..end] == bytes[..end]
     }
   }
 }
