@@ -18,3 +18,18 @@
 4. My misspelling is mended only when a single word is closest, and never without my being told.
 5. No two words in the lists start alike or are spelled nearly alike, and all are from my vocabulary.
 6. The other side builds the same lists from the same vocabulary.
+
+## Other rules that a user would notice
+- Words may be separated by whitespace, hyphens, commas or periods.
+- Case doesn't count, but accents do: a missing accent is one edit.
+- Any start that only one word has is an abbreviation, even if it's under three letters.
+- What starts a word is read as an abbreviation, and is never mended into another word. A misspelled
+  abbreviation is compared with whole words only, so it's usually refused.
+- Mending searches both lists, and neither the alternation nor the check word breaks a tie.
+- An unknown or ambiguous word is reported before a break in the alternation. Only the first problem
+  is reported, without the mendings that came before it.
+- No bytes are spelled as one word, the last of the second list. No words at all are refused.
+- A vocabulary's entries are trimmed. Those with anything but letters and their marks, or with fewer
+  letters than `opening_size` or `min_distance`, are passed over.
+- Messages quote no words, since a code may be a secret.
+- Which words are picked, and the check word, are a format: changing either breaks existing codes.

@@ -1,2 +1,99 @@
 # spoken
-Spells bytes as words that are easy to tell apart, for people who compare a code aloud.
+Spells bytes as words that are easy to tell apart, for people who compare a code aloud. You supply
+the vocabulary. The reader accepts abbreviations, mends small misspellings, and notices a word
+that's dropped, repeated or swapped.
+
+    c0 ff ee 42   ⇄   second zigzag vector enigma network
+
+## Using it
+Add the package with `stet add PATH/TO/THIS/FOLDER my/spoken`. To start with, put a copy of
+demo/vocabulary.txt beside your program.
+
+```stet
+import codec
+import my/spoken { Codebook }
+
+const vocabulary: Str = embed "vocabulary.txt"
+
+fn main() {
+  book = Codebook(vocabulary.words().list())
+  Console.print(book.encode([0xc0, 0xff, 0xee, 0x42]))  // second zigzag vector enigma network
+
+  match book.decode("secnod zig vec eni net") {
+    :exact(bytes) => Console.print(codec.hex(bytes))
+    :mended(bytes, mendings) => {
+      for mending in mendings { Console.print("read {mending.typed} as {mending.word}") }
+      Console.print(codec.hex(bytes))  // c0ffee42
+    }
+  }
+}
+```
+
+demo/main.stet is a longer program, which also handles the refusals.
+
+| Call | What it does |
+|-|-|
+| `Codebook(vocabulary, separation)` | Builds the two lists, or fails with `TooFewWords`. `separation` is optional. |
+| `encode(bytes)`, `encode_words(bytes)` | Returns a word for each byte and a check word, as a text or as a list. |
+| `decode(text, max_edits)`, `decode_words(words, max_edits)` | Returns `:exact(bytes)` or `:mended(bytes, mendings)`, or fails with a `Problem`. `max_edits` is 2 if it's left out, and 0 turns mending off. |
+| `completions(typed)` | Returns the words of both lists that start that way. |
+| `lists()`, `words()` | Returns the two lists, or all their words as one. |
+
+| Problem | What it means |
+|-|-|
+| `:unknown_word(at)` | That word is like none in the lists. |
+| `:ambiguous_word(at, words)` | It starts several words, or is equally close to them. |
+| `:broken_alternation(at)` | A word is missing, repeated, swapped or misheard there. |
+| `:no_check_word` | One of the last two words is missing or misheard, or the code was cut short. |
+| `:wrong_check_word` | A word is wrong or out of place, or the code is from other lists. |
+
+Positions count from 0. A Problem prints as a message for people, which counts from 1.
+
+## The vocabulary
+A codebook takes 514 words. No two begin with the same three letters, any two are at least three
+edits apart, and none is one edit from the start of another. An edit adds, drops or changes a
+letter, or swaps two neighbors. To change the threes, pass a separation such as
+`spoken.Separation { opening_size: 4, min_distance: 3 }`. A greater distance needs more words.
+
+Expect to need about 3,000 ordinary English words. Those of about six letters are picked first, in
+one pass, so a vocabulary that only just holds enough may be refused. Any script will do. Words are
+compared by spelling and not by sound, so leave out any that you wouldn't want said.
+
+Both sides need the same vocabulary and separation, and one added word can change the lists. To fix
+them for good, save `book.words()` and use that as the vocabulary.
+
+## The code
+Bytes take their words from the two lists in turn. The check word comes from the same list as the
+word before it, which marks the end, and it's never that same word. frame.stet has the details.
+
+Two or more mistakes at once can pass the check, about one time in 256. It guards against
+accidents, and anyone can compute it.
+
+## What's proved and what's tested
+These are proved for every codebook and byte string, of `encode_words` and `decode_words`, when the
+words are typed in full as the lists spell them (proved.stet):
+- The bytes come back exactly, with their length.
+- Dropping a word, repeating one or swapping two neighbors is refused, and that includes the check
+  word.
+- A dropped word's position is reported. If it was one of the last two, the problem is
+  `:no_check_word`.
+
+These are proved too:
+- Whenever `decode_words` returns bytes, it has read each word as the one that those bytes have in
+  that place. What was typed either starts that word and no other, or is closer to it than to any
+  other and is reported as a mending.
+- A codebook's words are all from the vocabulary, have different openings, and are at least
+  `min_distance` edits apart.
+- Once the words are recognized, a code with one word in place of another is refused.
+
+Those proofs take the count of edits and the folding of case as given, and don't rule out a panic.
+The count is tested against trying every edit on short words. These are only tested as well:
+- joining words into a text, and splitting them again
+- that abbreviations are accepted, that one slip in a full word never stops it from being read, and
+  that no word is one slip from the start of another
+- completions, and the words that an ambiguous one could be
+- that enough words are found, and the same ones whatever the vocabulary's order
+- that a code from other lists is refused, which fails about one time in 256
+
+Building a codebook takes about 0.1 s, and reading takes about a microsecond for each word that
+needs no mending.

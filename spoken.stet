@@ -8,10 +8,9 @@ import ./lookup
 import ./problem
 import ./selection { Word, letters_of }
 
-pub type Count = selection.Count
-
 pub type Problem = problem.Problem
 pub type Separation = selection.Separation
+pub type Count = selection.Count
 
 // How many words a codebook has, in its two lists together.
 pub const word_count = 2 * frame.list_size
