@@ -61,6 +61,7 @@ test "a stranger's word is placed" {
   var words = english.encode_words([1, 2, 3])
   words[1] = "qqqqqq"
   expect english.decode_words(words) fails :unknown_word(1)
+  expect "{spoken.Problem.unknown_word(1)}" == "word 2 isn't one of the code's words"
 }
 
 test "a codebook's own words make it again" {
@@ -71,6 +72,7 @@ test "a codebook's own words make it again" {
 test "a vocabulary that's too small is refused" {
   expect Codebook([]) fails TooFewWords { found: 0 }
   expect Codebook(english.words()[1..]) fails TooFewWords { found: 513 }
+  expect "{TooFewWords { found: 513 }}".starts_with("found 513 of the 514 ")
 }
 
 // Each word moves up by one place in its list, so the check word would move with the byte's word.
