@@ -5,6 +5,8 @@
 // swapped pair again. The shortcut puts "ca" three edits from "abc", though "ac" is one from each,
 // so words that it called three apart could still share a misspelling.
 
+part proofs/edit_table
+
 // The distances between the first i letters of one word and the first j of the other. Only those
 // where i and j are within the limit of each other are kept, since the rest are over it.
 type Band { limit: Size, cells: List<Int> }
@@ -19,34 +21,65 @@ fn Band.get(self, i: Int, j: Int) -> Int {
   if (i - j).abs() > @limit { @limit + 1 } else { @cells[@index(i, j)] }
 }
 
-// Works out the distance between `a` and `b`, from those between their shorter beginnings.
-fn Band.extend_to(self, a: [Char], b: [Char]) -> Int {
-  (i, j) = (a.size, b.size)
+// Works out the distance at i and j, from those between the words' shorter beginnings.
+fn Band.extend_to(self, a: [Char], b: [Char], i: Size, j: Size) -> Int {
+  proved require i <= a.size and j <= b.size and @is_filled_to(a, b, i, j)
+  claim @agrees(result, cell(a, b, i, j)) by { unfold cell(a, b, i, j) 1 }
+
   if i == 0 or j == 0 { return i + j }
+  proof diagonals_never_fall(a, b, i, j)
+  prove @agrees(@get(i - 1, j - 1), cell(a, b, i - 1, j - 1))
+  prove @agrees(@get(i - 1, j), cell(a, b, i - 1, j))
+  prove @agrees(@get(i, j - 1), cell(a, b, i, j - 1))
   if a[i - 1] == b[j - 1] { return @get(i - 1, j - 1) }
   without_swap = 1 + min(@get(i - 1, j - 1), min(@get(i - 1, j), @get(i, j - 1)))
 
   // A swap also pays for each letter that's dropped from between the pair, or added there.
   dropped = letters_since(b[j - 1], a[..i - 1], @limit) else return without_swap
   added = letters_since(a[i - 1], b[..j - 1], @limit) else return without_swap
+  spec k = i - 2 - dropped
+  spec l = j - 2 - added
+  prove k == last_place(a, i - 1, b[j - 1]) and l == last_place(b, j - 1, a[i - 1])
+  prove @agrees(@get(k, l), cell(a, b, k, l))
   min(without_swap, @get(i - 2 - dropped, j - 2 - added) + dropped + 1 + added)
 }
 
 // How many letters follow the last `letter` in `word`, if it's among the last `limit`.
 fn letters_since(letter: Char, word: [Char], limit: Size) -> Int? {
+  claim if result is some(count) {
+    0 <= count < word.size
+      and word[word.size - 1 - count] == letter
+      and every at in word.size - count..word.size { word[at] != letter }
+  } else {
+    every at in max(word.size - limit, 0)..word.size { word[at] != letter }
+  }
+
   recent = word.last_items(limit)
   recent.size - 1 - try recent.find_last_where(each => each == letter)
 }
 
 // Returns the fewest edits that turn `a` into `b`, or none if that's more than `limit`.
 pub fn distance(a: [Char], b: [Char], limit: Size) -> Size? {
+  claim if result is some(edits) {
+    edits == edit_count(a, b) <= limit
+  } else {
+    edit_count(a, b) > limit
+  }
+
+  prove edit_count(a, b) == cell(a, b, a.size, b.size)
   if (a.size - b.size).abs() > limit { return none }
 
   var band = Band.new(a.size + 1, min(limit, max(a.size, b.size)))
-  for i in 0..=a.size {
+  for i in 0..a.size + 1 {
+    invariant band.is_filled_to(a, b, i, 0)
+
+    proof every_row_is_as_near(a, b, i)
     var can_be_near = false
-    for j in max(i - band.limit, 0)..=min(i + band.limit, b.size) {
-      edits = band.extend_to(a[..i], b[..j])
+    for j in max(i - band.limit, 0)..min(i + band.limit, b.size) + 1 {
+      invariant band.is_filled_to(a, b, i, j)
+      invariant can_be_near or j <= max(i + b.size - a.size, 0) or edit_count(a, b) > limit
+
+      edits = band.extend_to(a, b, i, j)
       band.cells[band.index(i, j)] = edits
       if edits <= limit { can_be_near = true }
     }
@@ -56,4 +89,15 @@ pub fn distance(a: [Char], b: [Char], limit: Size) -> Size? {
 
   total = band.get(a.size, b.size)
   if total <= limit { total } else { none }
+}
+
+// The claims are written in these terms.
+
+// The fewest edits that turn `a` into `b`.
+pub spec fn edit_count(a: [Char], b: [Char]) -> Int {
+  opaque
+
+  claim result >= 0
+
+  cell(a, b, a.size, b.size)
 }
