@@ -5,7 +5,7 @@
 // swapped pair again. The shortcut puts "ca" three edits from "abc", though "ac" is one from each,
 // so words that it called three apart could still share a misspelling.
 
-part proofs/edit_table
+part proofs/edit_table, proofs/fewest_edits
 
 // The distances between the first i letters of one word and the first j of the other. Only those
 // where i and j are within the limit of each other are kept, since the rest are over it.
@@ -93,7 +93,27 @@ pub fn distance(a: [Char], b: [Char], limit: Size) -> Size? {
 
 // The claims are written in these terms.
 
-// The fewest edits that turn `a` into `b`.
+pub spec type Edit = add(Int, Char) | drop(Int) | change(Int, Char) | swap(Int)
+
+// An edit at a place that the word doesn't have does nothing.
+pub spec fn edited(word: [Char], step: Edit) -> [Char] {
+  match step {
+    :add(at, letter) if 0 <= at <= word.size => word[..at] + [letter] + word[at..]
+    :drop(at) if 0 <= at < word.size => word.without(at)
+    :change(at, letter) if 0 <= at < word.size => word.with_item_at(at, letter)
+    :swap(at) if 0 <= at < word.size - 1 =>
+      word.with_item_at(at, word[at + 1]).with_item_at(at + 1, word[at])
+    else => word
+  }
+}
+
+pub spec fn after(word: [Char], edits: [Edit]) -> [Char] {
+  last = edits.last() else return word
+  edited(after(word, edits[..edits.size - 1]), last)
+}
+
+// The fewest edits that turn `a` into `b`. The next two laws show that it's just that, so there's
+// no need to trust the table that it's read from.
 pub spec fn edit_count(a: [Char], b: [Char]) -> Int {
   opaque
 
@@ -101,3 +121,30 @@ pub spec fn edit_count(a: [Char], b: [Char]) -> Int {
 
   cell(a, b, a.size, b.size)
 }
+
+pub proof fn that_many_edits_will_do(a: [Char], b: [Char]) {
+  claim edits_between(a, b).size == edit_count(a, b) and after(a, edits_between(a, b)) == b
+}
+
+pub proof fn no_fewer_edits_will_do(a: [Char], edits: [Edit]) {
+  claim edit_count(a, after(a, edits)) <= edits.size
+
+  each_edit_costs_one(a, a, edits)
+  diagonal_is_zero(a, a.size)
+}
+
+pub proof fn count_is_the_same_both_ways(a: [Char], b: [Char]) {
+  claim edit_count(a, b) == edit_count(b, a)
+
+  cell_is_symmetric(a, b, a.size, b.size)
+}
+
+// So words that are far apart can't share a near misspelling.
+pub proof fn no_detour_is_shorter(a: [Char], between: [Char], b: [Char]) {
+  claim edit_count(a, b) <= edit_count(a, between) + edit_count(between, b)
+
+  that_many_edits_will_do(between, b)
+  each_edit_costs_one(a, between, edits_between(between, b))
+}
+
+pub spec fn edits_between(a: [Char], b: [Char]) -> [Edit] { edits_to(a, b, a.size, b.size) }

@@ -59,3 +59,11 @@ test "it agrees with trying every edit, for all words of up to five letters from
     }
   }
 }
+
+test "long words can be many edits apart, and swapped letters far from each other" {
+  expect between("abcdefghijklmnop", "badcfehgjilknmpo", 8) == 8
+  expect between("abcdefghijklmnop", "badcfehgjilknmpo", 7) is none
+  expect between("the axxxb end", "the ba end", 4) == 4
+  expect between("the ab end", "the bxxxa end", 4) == 4
+  expect between("the ab end", "the bxxxa end", 3) is none
+}
