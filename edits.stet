@@ -117,7 +117,7 @@ pub spec fn after(word: [Char], edits: [Edit]) -> [Char] {
 pub spec fn edit_count(a: [Char], b: [Char]) -> Int {
   opaque
 
-  claim result >= 0
+  claim result >= (a.size - b.size).abs()
 
   cell(a, b, a.size, b.size)
 }

@@ -2,7 +2,7 @@
 
 import crc
 import unicode
-import ./edits { distance }
+import ./edits { distance, edit_count }
 
 // Words of about this many letters are quick to say, and still long enough to differ well.
 const ideal_size = 6
@@ -38,11 +38,14 @@ pub fn letters_of(text: Str) -> List<Char> { unicode.name_key(text).char_list() 
 // Two people have to get the same words, so these don't depend on the vocabulary's order. For the
 // same reason, any change to which words are picked makes the codes of earlier versions unreadable.
 pub fn select(vocabulary: [Str], separation: Separation, count: Size) -> List<Word> {
-  claim is_selection(result, vocabulary, separation)
+  claim is_selection(result, vocabulary, separation) and result.size <= count
+  claim if result.size < count { leaves_nothing_out(result, vocabulary, separation) }
 
   var chosen = List<Word>()
-  for word in best_first(vocabulary) {
+  candidates = best_first(vocabulary)
+  for at, word in candidates {
     invariant is_selection(chosen, vocabulary, separation)
+    invariant every passed in candidates[..at] { has_no_place(passed.spelling, chosen, separation) }
 
     if chosen.size == count { break }
     if is_usable(word, separation) and fits_among(word, chosen, separation) { chosen.push(word) }
@@ -54,6 +57,9 @@ pub fn select(vocabulary: [Str], separation: Separation, count: Size) -> List<Wo
 
 fn best_first(vocabulary: [Str]) -> List<Word> {
   claim every word in result { is_from(word, vocabulary) }
+  claim every entry in vocabulary {
+    any word in result { word.spelling == unicode.trim(entry) }
+  }
 
   var words = vocabulary.map(entry => Word(unicode.trim(entry)))
   words.sort_by(word => (word.letters[..], word.spelling[..]))
@@ -67,6 +73,8 @@ fn rank(word: Word) -> Int {
 }
 
 fn is_usable(word: Word, separation: Separation) -> Bool {
+  claim result == is_candidate(word.spelling, separation)
+
   word.letters.size >= max(separation.opening_size, separation.min_distance)
     and word.spelling.chars.all(is_part_of_word)
 }
@@ -78,6 +86,11 @@ fn is_part_of_word(c: Char) -> Bool {
 }
 
 fn fits_among(word: Word, chosen: [Word], separation: Separation) -> Bool {
+  claim result == every other in chosen { are_apart(word.letters, other.letters, separation) }
+  claim if result {
+    every other in chosen { are_apart(other.letters, word.letters, separation) }
+  }
+
   // The openings are much quicker to compare, and turn away most of a large vocabulary.
   chosen.all(other => opens_differently(word, other, separation))
     and chosen.all(other => is_spelled_apart(word, other, separation))
@@ -88,6 +101,12 @@ fn opens_differently(a: Word, b: Word, separation: Separation) -> Bool {
 }
 
 fn is_spelled_apart(a: Word, b: Word, separation: Separation) -> Bool {
+  claim result
+    == (is_far_from(a.letters, b.letters, separation)
+      and is_far_from(b.letters, a.letters, separation))
+
+  proof edits.count_is_the_same_both_ways(a.letters, b.letters)
+
   // After this many slips, a word is still closer to itself than to any other.
   slips = (separation.min_distance - 1) / 2
   distance(a.letters, b.letters, separation.min_distance - 1) is none
@@ -98,6 +117,8 @@ fn is_spelled_apart(a: Word, b: Word, separation: Separation) -> Bool {
 // "harp" and "carpet" are three edits apart, but one slip turns the first into an abbreviation of
 // the second.
 fn can_slip_into_start(word: [Char], other: [Char], slips: Size) -> Bool {
+  claim result == any size in 0..other.size + 1 { edit_count(word, other[..size]) <= slips }
+
   for size in max(word.size - slips, 0)..=min(word.size + slips, other.size) {
     if distance(word, other[..size], slips) is not none { return true }
   }
@@ -105,10 +126,15 @@ fn can_slip_into_start(word: [Char], other: [Char], slips: Size) -> Bool {
   false
 }
 
+// The claims are written in these terms.
+
 pub spec fn is_selection(words: [Word], vocabulary: [Str], separation: Separation) -> Bool {
+  is_well_separated(words, separation) and every word in words { is_from(word, vocabulary) }
+}
+
+pub spec fn is_well_separated(words: [Word], separation: Separation) -> Bool {
   every i, word in words {
-    word.letters.size >= separation.opening_size
-      and is_from(word, vocabulary)
+    is_candidate(word.spelling, separation)
       and every j, other in words { i == j or are_apart(word.letters, other.letters, separation) }
   }
 }
@@ -117,12 +143,32 @@ pub spec fn is_from(word: Word, vocabulary: [Str]) -> Bool {
   any entry in vocabulary { word.spelling == unicode.trim(entry) }
 }
 
-// The distance is the same in both directions, but that's only tested, so this allows either.
+pub spec fn is_candidate(spelling: Str, separation: Separation) -> Bool {
+  letters_of(spelling).size >= separation.opening_size
+    and letters_of(spelling).size >= separation.min_distance
+    and every c in spelling.chars { is_part_of_word(c) }
+}
+
 pub spec fn are_apart(a: [Char], b: [Char], separation: Separation) -> Bool {
-  opening = separation.opening_size
-  too_near = separation.min_distance - 1
-  opening <= a.size
-    and opening <= b.size
-    and a[..opening] != b[..opening]
-    and (distance(a, b, too_near) is none or distance(b, a, too_near) is none)
+  a.first_items(separation.opening_size) != b.first_items(separation.opening_size)
+    and is_far_from(a, b, separation)
+    and is_far_from(b, a, separation)
+}
+
+// The word is `min_distance` edits from the other, and at least half that from any start of it.
+pub spec fn is_far_from(word: [Char], other: [Char], separation: Separation) -> Bool {
+  edit_count(word, other) >= separation.min_distance and every size in 0..other.size + 1 {
+    2 * edit_count(word, other[..size]) >= separation.min_distance
+  }
+}
+
+// No entry could be added to these words.
+pub spec fn leaves_nothing_out(words: [Word], vocabulary: [Str], separation: Separation) -> Bool {
+  every entry in vocabulary { has_no_place(unicode.trim(entry), words, separation) }
+}
+
+spec fn has_no_place(spelling: Str, words: [Word], separation: Separation) -> Bool {
+  not is_candidate(spelling, separation) or any word in words {
+    not are_apart(letters_of(spelling), word.letters, separation)
+  }
 }

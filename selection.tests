@@ -33,6 +33,30 @@ test "the caller can ask for more separation, or less" {
   expect picked("tiger", Separation { opening_size: 1 << 56, min_distance: 1 << 56 }) == ""
 }
 
+test "a greater distance also keeps a word farther from the start of another" {
+  // "marble" is two edits from "gamble".
+  expect picked("marble,gamblesome", Separation { min_distance: 4 }) == "gamblesome,marble"
+  expect picked("marble,gamblesome", Separation { min_distance: 5 }) == "marble"
+  expect picked("marble,tumblesome", Separation { min_distance: 6 }) == "marble,tumblesome"
+  expect picked("marble,tumblesome", Separation { min_distance: 7 }) == "tumblesome"
+}
+
+test "a word needs as many letters as the opening, and as the distance" {
+  expect picked("fox,lion", Separation { opening_size: 4, min_distance: 1 }) == "lion"
+  expect picked("fox,lion", Separation { opening_size: 1, min_distance: 4 }) == "lion"
+  expect picked("fox", Separation { opening_size: 1, min_distance: 4 }) == ""
+  expect picked("fox", Separation { opening_size: 3, min_distance: 3 }) == "fox"
+}
+
+test "a word holds letters and their marks, and no punctuation, digits or symbols" {
+  for byte in 0..128 {
+    expect is_part_of_word(Char(u8(byte))) == u8(byte).is_letter()
+  }
+
+  expect "ßЖ山\u{301}\u{93f}".chars.all(is_part_of_word)
+  expect not "’–、٣€🐯\u{a0}\u{200d}\u{20dd}\u{fe0f}".chars.any(is_part_of_word)
+}
+
 // With so few letters, generated words often clash.
 const alphabet: [Str; 4] = ["a", "b", "c", "A"]
 

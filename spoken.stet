@@ -57,6 +57,10 @@ pub fn Codebook.new(vocabulary: [Str], separation: Separation = Separation {}) -
     selection.is_selection(result.entries, vocabulary, separation)
   }
 
+  claim if fails TooFewWords { found } {
+    found < 514 and found == selection.select(vocabulary, separation, 514).size
+  }
+
   entries = selection.select(vocabulary, separation, word_count)
   if entries.size != word_count { fail TooFewWords { found: entries.size } }
 
