@@ -26,6 +26,8 @@
 - What starts a word is read as an abbreviation, and is never mended into another word. A misspelled
   abbreviation is compared with whole words only, so it's usually refused.
 - Mending searches both lists, and neither the alternation nor the check word breaks a tie.
+- If the slip is small for any of the closest words, they're all offered as ambiguous. If it's small
+  for none, the word is unknown, even where it would be small for a longer word that's farther.
 - An unknown or ambiguous word is reported before a break in the alternation. Only the first problem
   is reported, without the mendings that came before it.
 - No bytes are spelled as one word, the last of the second list. No words at all are refused.

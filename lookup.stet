@@ -3,7 +3,7 @@
 // It always searches both lists. If it tried only the list whose turn it is, then after a dropped
 // word it could find a likeness there, and hide the break.
 
-import ./edits { distance }
+import ./edits { distance, edit_count }
 import ./selection { Word }
 
 // What was found, as indexes in the words that were searched.
@@ -22,7 +22,7 @@ pub fn starting_with(words: [Word], typed: [Char]) -> List<Size> {
     if word.letters.starts_with(typed) { result.has(index) }
   }
 
-  claim every at in 1..result.size { result[at - 1] < result[at] }
+  claim is_rising(result)
 
   var found = List<Size>()
   for index, word in words {
@@ -37,14 +37,15 @@ pub fn starting_with(words: [Word], typed: [Char]) -> List<Size> {
 fn nearest(words: [Word], typed: [Char], max_edits: Size) -> (List<Size>, Size) {
   claim result.1 <= max_edits
   claim every index in result.0 {
-    index < words.size and distance(words[index].letters, typed, max_edits) == result.1
+    index < words.size and edit_count(words[index].letters, typed) == result.1
   }
 
   claim every index, word in words {
-    if distance(word.letters, typed, max_edits) is some(edits) {
-      edits > result.1 or result.0.has(index)
-    }
+    edit_count(word.letters, typed) > result.1 or result.0.has(index)
   }
+
+  claim is_rising(result.0)
+  claim if result.0.is_empty() { result.1 == max_edits }
 
   var found = List<Size>(), fewest = max_edits
   for index, word in words {
@@ -64,16 +65,25 @@ fn nearest(words: [Word], typed: [Char], max_edits: Size) -> (List<Size>, Size) 
 fn is_small_slip(word: Word, edits: Size) -> Bool { 2 * edits < word.letters.size }
 
 pub fn find(words: [Word], typed: [Char], max_edits: Size) -> Found {
-  claim if result is :start_of(index) { is_only_start(words, typed, index) }
+  claim match result {
+    :start_of(index) => typed.size > 0 and is_only_start(words, typed, index)
+    :closest(index) =>
+      is_misspelling(words, typed, max_edits) and is_only_closest(words, typed, index)
+    :several(indexes) => indexes.size > 1 and are_the_candidates(words, typed, max_edits, indexes)
+    :nothing => typed.is_empty()
+      or not (starts_a_word(words, typed) or is_misspelling(words, typed, max_edits))
+  }
+
   claim every index in 0..words.size {
     if typed.size > 0 and is_only_start(words, typed, index) {
       result is :start_of(found) and found == index
     }
   }
 
-  claim if result is :closest(index) { is_only_closest(words, typed, max_edits, index) }
-  claim if result is :several(indexes) {
-    every index in indexes { index < words.size }
+  claim every index in 0..words.size {
+    if is_misspelling(words, typed, max_edits) and is_only_closest(words, typed, index) {
+      result is :closest(found) and found == index
+    }
   }
 
   if typed.is_empty() { return :nothing }
@@ -86,18 +96,61 @@ pub fn find(words: [Word], typed: [Char], max_edits: Size) -> Found {
   if near.size == 1 { :closest(near[0]) } else { :several(near) }
 }
 
+// The claims are written in these terms.
+
+pub spec fn is_rising(indexes: [Size]) -> Bool {
+  every at in 1..indexes.size { indexes[at - 1] < indexes[at] }
+}
+
+pub spec fn starts_a_word(words: [Word], typed: [Char]) -> Bool {
+  any word in words { word.letters.starts_with(typed) }
+}
+
 pub spec fn is_only_start(words: [Word], typed: [Char], index: Int) -> Bool {
   0 <= index < words.size
     and every other, word in words { word.letters.starts_with(typed) == (other == index) }
 }
 
-// The word is within `max_edits` of what was typed, and every other word is farther.
-pub spec fn is_only_closest(words: [Word], typed: [Char], max_edits: Size, index: Int) -> Bool {
-  0 <= index < words.size
-    and distance(words[index].letters, typed, max_edits) is some(edits)
-    and every other, word in words {
-      if other != index and distance(word.letters, typed, max_edits) is some(rival) {
-        rival > edits
-      }
+// No word is closer than this one.
+pub spec fn is_closest(words: [Word], typed: [Char], word: Word) -> Bool {
+  every rival in words {
+    edit_count(word.letters, typed) <= edit_count(rival.letters, typed)
+  }
+}
+
+// Every other word is farther.
+pub spec fn is_only_closest(words: [Word], typed: [Char], index: Int) -> Bool {
+  0 <= index < words.size and every other, rival in words {
+    other == index or edit_count(words[index].letters, typed) < edit_count(rival.letters, typed)
+  }
+}
+
+// It starts no word, and it's a small slip for at least one of the closest.
+pub spec fn is_misspelling(words: [Word], typed: [Char], max_edits: Size) -> Bool {
+  not starts_a_word(words, typed) and any word in words {
+    is_closest(words, typed, word)
+      and edit_count(word.letters, typed) <= max_edits
+      and 2 * edit_count(word.letters, typed) < word.letters.size
+  }
+}
+
+// Whether what was typed could mean this word.
+pub spec fn could_mean(words: [Word], typed: [Char], max_edits: Size, word: Word) -> Bool {
+  typed.size > 0
+    and (word.letters.starts_with(typed)
+      or (is_misspelling(words, typed, max_edits) and is_closest(words, typed, word)))
+}
+
+// These are all the words that it could mean, once each and in order.
+pub spec fn are_the_candidates(
+  words: [Word],
+  typed: [Char],
+  max_edits: Size,
+  indexes: [Size],
+) -> Bool {
+  is_rising(indexes)
+    and (every index in indexes { index < words.size })
+    and every index, word in words {
+      indexes.has(index) == could_mean(words, typed, max_edits, word)
     }
 }

@@ -190,7 +190,8 @@ spec fn Codebook.is_fair_reading(
 ) -> Bool {
   index = 2 * symbol.place + symbol.side
   lookup.is_only_start(@entries, letters_of(typed), index)
-    or (lookup.is_only_closest(@entries, letters_of(typed), max_edits, index)
+    or (lookup.is_misspelling(@entries, letters_of(typed), max_edits)
+      and lookup.is_only_closest(@entries, letters_of(typed), index)
       and any mending in mendings {
         mending.at == at and mending.typed == typed and mending.word == @entries[index].spelling
       })
