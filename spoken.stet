@@ -110,13 +110,14 @@ fn is_gap(c: Char) -> Bool { c.is_space() or c is '-' | ',' | '.' }
 // Reads a code that's already split into words.
 pub fn Codebook.decode_words(self, words: [Str], max_edits: Size = default_max_edits) -> Reading
     fails Problem {
-  claim if succeeds {
-    match result {
-      :exact(bytes) => @is_fair_code(words, frame.seal(@seed, bytes), max_edits, [])
-      :mended(bytes, mendings) =>
-        @is_fair_code(words, frame.seal(@seed, bytes), max_edits, mendings)
+  claim if succeeds { @is_fair_reading(words, max_edits, result) }
+  claim every bytes: List<u8> {
+    if @reads_as(words, frame.seal(@seed, bytes), max_edits) {
+      succeeds and bytes_of(result) == bytes
     }
   }
+
+  claim if fails problem { @is_fair_refusal(words, max_edits, problem) }
 
   (symbols, mendings) = @recognize(words, max_edits)
   bytes = frame.open(@seed, symbols)
@@ -130,7 +131,15 @@ fn Codebook.recognize(self, words: [Str], max_edits: Size) -> (List<Symbol>, Lis
     if @spells(words, meant) { succeeds and result.0 == meant and result.1.is_empty() }
   }
 
-  claim if succeeds { @is_fair_code(words, result.0, max_edits, result.1) }
+  claim every meant: List<Symbol> {
+    if @reads_as(words, meant, max_edits) { succeeds and result.0 == meant }
+  }
+
+  claim if succeeds {
+    @reads_as(words, result.0, max_edits) and @reports(words, result.0, result.1)
+  }
+
+  claim if fails problem { @is_fair_refusal(words, max_edits, problem) }
 
   var symbols = List<Symbol>(), mendings = List<Mending>()
   for at, typed in words {
@@ -151,6 +160,16 @@ fn Codebook.recognize(self, words: [Str], max_edits: Size) -> (List<Symbol>, Lis
 // Returns the words that begin with what has been typed, in alphabetical order. They're from both
 // lists, since offering only the word that fits would help someone to enter a code that's wrong.
 pub fn Codebook.completions(self, typed: Str) -> List<Text> {
+  claim every word in @entries {
+    if word.letters.starts_with(letters_of(typed)) { result.has(word.spelling) }
+  }
+
+  claim every offered in result {
+    any word in @entries {
+      word.spelling == offered and word.letters.starts_with(letters_of(typed))
+    }
+  }
+
   @spellings_at(lookup.starting_with(@entries, letters_of(typed)))
 }
 
@@ -167,32 +186,92 @@ internal spec fn Codebook.spells(self, words: [Str], symbols: [Symbol]) -> Bool 
   }
 }
 
-spec fn Codebook.is_fair_code(
-  self,
-  words: [Str],
-  symbols: [Symbol],
-  max_edits: Size,
-  mendings: [Mending],
-) -> Bool {
-  words.size == symbols.size
-    and every at, symbol in symbols { @is_fair_reading(words[at], at, symbol, max_edits, mendings) }
+internal spec fn Codebook.word_for(self, symbol: Symbol) -> Word {
+  @entries[2 * symbol.place + symbol.side]
 }
 
-// What was typed starts this word and no other, or else this word alone is closest and the mending
-// is reported.
-spec fn Codebook.is_fair_reading(
+// What was typed starts this word and no other, or else it's a small misspelling, and this word
+// alone is closest.
+internal spec fn Codebook.means(self, typed: [Char], index: Int, max_edits: Size) -> Bool {
+  (typed.size > 0 and lookup.is_only_start(@entries, typed, index))
+    or (lookup.is_misspelling(@entries, typed, max_edits)
+      and lookup.is_only_closest(@entries, typed, index))
+}
+
+internal spec fn Codebook.reads_as(self, words: [Str], symbols: [Symbol], max_edits: Size) -> Bool {
+  words.size == symbols.size and every at, symbol in symbols {
+    @means(letters_of(words[at]), 2 * symbol.place + symbol.side, max_edits)
+  }
+}
+
+// It isn't the symbol's word, either in full or cut short.
+spec fn Codebook.needs_mending(self, typed: Str, symbol: Symbol) -> Bool {
+  not @word_for(symbol).letters.starts_with(letters_of(typed))
+}
+
+// There's a mending for each word that needs one and for no other, once and in order.
+spec fn Codebook.reports(self, words: [Str], symbols: [Symbol], mendings: [Mending]) -> Bool {
+  words.size == symbols.size
+    and (every mending in mendings {
+      mending.at < words.size
+        and mending.typed == words[mending.at]
+        and mending.word == @word_for(symbols[mending.at]).spelling
+        and @needs_mending(words[mending.at], symbols[mending.at])
+    })
+    and (every n in 1..mendings.size { mendings[n - 1].at < mendings[n].at })
+    and every at, symbol in symbols {
+      if @needs_mending(words[at], symbol) {
+        any mending in mendings { mending.at == at }
+      }
+    }
+}
+
+internal spec fn bytes_of(reading: Reading) -> [u8] {
+  match reading {
+    :exact(bytes) | :mended(bytes, _) => bytes
+  }
+}
+
+internal spec fn Codebook.is_fair_reading(
   self,
-  typed: Str,
-  at: Int,
-  symbol: Symbol,
+  words: [Str],
   max_edits: Size,
-  mendings: [Mending],
+  reading: Reading,
 ) -> Bool {
-  index = 2 * symbol.place + symbol.side
-  lookup.is_only_start(@entries, letters_of(typed), index)
-    or (lookup.is_misspelling(@entries, letters_of(typed), max_edits)
-      and lookup.is_only_closest(@entries, letters_of(typed), index)
-      and any mending in mendings {
-        mending.at == at and mending.typed == typed and mending.word == @entries[index].spelling
+  match reading {
+    :exact(bytes) => @reads_as(words, frame.seal(@seed, bytes), max_edits)
+      and @reports(words, frame.seal(@seed, bytes), [])
+    :mended(bytes, mendings) => mendings.size > 0
+      and @reads_as(words, frame.seal(@seed, bytes), max_edits)
+      and @reports(words, frame.seal(@seed, bytes), mendings)
+  }
+}
+
+// A word is only called unknown if it could mean none, and ambiguous if it could mean each of those
+// that are named and no other.
+internal spec fn Codebook.is_fair_refusal(
+  self,
+  words: [Str],
+  max_edits: Size,
+  problem: Problem,
+) -> Bool {
+  match problem {
+    :unknown_word(at) => at < words.size and every word in @entries {
+      not lookup.could_mean(@entries, letters_of(words[at]), max_edits, word)
+    }
+    :ambiguous_word(at, named) => at < words.size
+      and named.size > 1
+      and (every word in @entries {
+        if lookup.could_mean(@entries, letters_of(words[at]), max_edits, word) {
+          named.has(word.spelling)
+        }
       })
+      and every spelling in named {
+        any word in @entries {
+          word.spelling == spelling
+            and lookup.could_mean(@entries, letters_of(words[at]), max_edits, word)
+        }
+      }
+    else => true
+  }
 }

@@ -10,6 +10,11 @@ test "each mending is reported, as it was typed" {
   ])
 }
 
+test "a word that's right, in any case or cut short, isn't reported beside one that's mended" {
+  expect english.decode("SECOND Zig vectro enigma net")
+    == :mended(coffee, [Mending { at: 2, typed: "vectro", word: "vector" }])
+}
+
 test "the caller can mend less, or nothing" {
   expect english.decode("secnod zigzag vector enigma netwerks", 1) fails :unknown_word(4)
   expect english.decode("secnod zigzag vector enigma netwerks", 0) fails :unknown_word(0)
