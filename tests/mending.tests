@@ -20,6 +20,17 @@ test "the caller can mend less, or nothing" {
   expect english.decode("secnod zigzag vector enigma netwerks", 0) fails :unknown_word(0)
 }
 
+test "up to two edits are mended, unless the caller asks for more" {
+  two = "second zigzag vector enigma nxtwxrk"
+  expect english.decode(two) is :mended(bytes, _) and bytes == coffee
+  expect english.decode_words(two.words().list()) == english.decode(two)
+
+  three = "second zigzag vector enigma nxtwxrx"
+  expect english.decode(three) fails :unknown_word(4)
+  expect english.decode_words(three.words().list()) fails :unknown_word(4)
+  expect english.decode(three, 3) is :mended(read, _) and read == coffee
+}
+
 test "a tie is refused, even where the check word would settle it" {
   expect english.decode("second zigzag vectex enigma network") fails :ambiguous_word(2, words)
     and words == ["vector", "vortex"]
