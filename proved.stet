@@ -1,5 +1,6 @@
 // The laws that compare what was spelled with what is read. This file is only here for its proofs.
 import ./frame { Symbol, open, seal }
+import ./gaps
 import ./spoken { Codebook, Problem }
 
 // Each of these spells some bytes, does something to the words and reads them.
@@ -10,6 +11,37 @@ pub fn read_unchanged(book: Codebook, bytes: [u8], max_edits: Size) -> spoken.Re
 
   words = book.encode_words(bytes)
   book.decode_words(words, max_edits)
+}
+
+pub fn read_text_unchanged(book: Codebook, bytes: [u8], max_edits: Size) -> spoken.Reading
+    fails Problem {
+  claim succeeds and result is :exact(read) and read == bytes
+
+  text = book.encode(bytes)
+  proof gaps.words_come_back(book.encode_words(bytes), " ")
+  book.decode(text, max_edits)
+}
+
+// So each law about a list of words holds for a text too, with any gap between its words.
+pub proof fn a_text_is_read_as_its_words(
+  book: Codebook,
+  words: [Str],
+  gap: Str,
+  text: Str,
+  max_edits: Size,
+) {
+  require gaps.is_all_gaps(gap) and every word in words { gaps.is_one_word(word) }
+  require text == words.join(gap)
+
+  claim if book.decode_words(words, max_edits) returns reading {
+    book.decode(text, max_edits) == reading
+  }
+
+  claim if book.decode_words(words, max_edits) fails problem {
+    book.decode(text, max_edits) fails same and same == problem
+  }
+
+  gaps.words_come_back(words, gap)
 }
 
 pub fn read_with_drop(book: Codebook, bytes: [u8], at: Size, max_edits: Size) fails Problem {

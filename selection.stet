@@ -3,6 +3,7 @@
 import crc
 import unicode
 import ./edits { distance, edit_count }
+import ./gaps
 
 // Words of about this many letters are quick to say, and still long enough to differ well.
 const ideal_size = 6
@@ -172,3 +173,17 @@ spec fn has_no_place(spelling: Str, words: [Word], separation: Separation) -> Bo
     not are_apart(letters_of(spelling), word.letters, separation)
   }
 }
+
+pub proof fn a_candidate_has_no_gap(spelling: Str, separation: Separation) {
+  require is_candidate(spelling, separation)
+
+  claim gaps.is_one_word(spelling)
+
+  prove every c in spelling.chars { not gaps.is_gap_point(Int(c)) } by {
+    no_gap_is_part_of_a_word(c)
+  }
+
+  gaps.chars_are_code_points(spelling)
+}
+
+proof fn no_gap_is_part_of_a_word(c: Char) { claim not (gaps.is_gap(c) and is_part_of_word(c)) }

@@ -2,8 +2,8 @@
 
 pub module
 
-import unicode
 import ./frame { Symbol }
+import ./gaps
 import ./lookup
 import ./problem
 import ./selection { Word, letters_of }
@@ -47,6 +47,9 @@ pub type Codebook {
     word.letters.size > 0 and lookup.is_only_start(@entries, word.letters, index)
   }
 
+  // Nor can it be split in two when a text is read.
+  claim every word in @entries { gaps.is_one_word(word.spelling) }
+
 Codebook is Equal
 
 // Builds the lists from a vocabulary, whose order, repeats and case make no difference. Entries
@@ -63,6 +66,10 @@ pub fn Codebook.new(vocabulary: [Str], separation: Separation = Separation {}) -
 
   entries = selection.select(vocabulary, separation, word_count)
   if entries.size != word_count { fail TooFewWords { found: entries.size } }
+
+  prove every word in entries { gaps.is_one_word(word.spelling) } by {
+    selection.a_candidate_has_no_gap(word.spelling, separation)
+  }
 
   var hash: u32 = 0
   for word in entries { hash = word.hash(hash) }
@@ -102,10 +109,8 @@ pub fn Codebook.encode_words(self, bytes: [u8]) -> List<Text> {
 // `max_edits` edits is mended, if a single word is closest and most of that word was typed right.
 pub fn Codebook.decode(self, text: Str, max_edits: Size = default_max_edits) -> Reading
     fails Problem {
-  @decode_words(unicode.split_where(text, is_gap).filter(word => not word.is_empty()), max_edits)
+  @decode_words(gaps.split(text), max_edits)
 }
-
-fn is_gap(c: Char) -> Bool { c.is_space() or c is '-' | ',' | '.' }
 
 // Reads a code that's already split into words.
 pub fn Codebook.decode_words(self, words: [Str], max_edits: Size = default_max_edits) -> Reading

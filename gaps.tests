@@ -1,0 +1,17 @@
+import unicode
+
+fn pieces(text: Str) -> Text { split(text).join("|") }
+
+test pieces {
+  ""                      => ""
+  " -,."                  => ""
+  "one"                   => "one"
+  "one two"               => "one|two"
+  ", one-two.\r\nthree, " => "one|two|three"
+  "山\u{3000}川\u{a0}é"   => "山|川|é"
+  "it's a/b;c_d"          => "it's|a/b;c_d"
+}
+
+test "it agrees with the library's splitter" (text: Text) {
+  expect split(text) == unicode.split_where(text, is_gap).filter(word => not word.is_empty())
+}
