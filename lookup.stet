@@ -4,7 +4,7 @@
 // word it could find a likeness there, and hide the break.
 
 import ./edits { distance, edit_count }
-import ./selection { Word }
+import ./selection { Separation, Word }
 
 // What was found, as indexes in the words that were searched.
 pub type Found =
@@ -134,6 +134,13 @@ pub spec fn is_misspelling(words: [Word], typed: [Char], max_edits: Size) -> Boo
   }
 }
 
+// What was typed starts this word and no other, or else it's a small misspelling, and this word
+// alone is closest.
+pub spec fn means(words: [Word], typed: [Char], index: Int, max_edits: Size) -> Bool {
+  (typed.size > 0 and is_only_start(words, typed, index))
+    or (is_misspelling(words, typed, max_edits) and is_only_closest(words, typed, index))
+}
+
 // Whether what was typed could mean this word.
 pub spec fn could_mean(words: [Word], typed: [Char], max_edits: Size, word: Word) -> Bool {
   typed.size > 0
@@ -153,4 +160,51 @@ pub spec fn are_the_candidates(
     and every index, word in words {
       indexes.has(index) == could_mean(words, typed, max_edits, word)
     }
+}
+
+// The word is cut no shorter than its opening, or has fewer slips than half of `min_distance`.
+pub spec fn is_typed_well_enough(
+  word: [Char],
+  typed: [Char],
+  separation: Separation,
+  max_edits: Size,
+) -> Bool {
+  slips = edit_count(word, typed)
+  (word.starts_with(typed) and typed.size >= separation.opening_size)
+    or (2 * slips < separation.min_distance and slips <= max_edits)
+}
+
+// This is what the separation is for. It doesn't depend on what the other words happen to be.
+pub proof fn well_enough_is_understood(
+  words: [Word],
+  typed: [Char],
+  index: Size,
+  separation: Separation,
+  max_edits: Size,
+) {
+  require index < words.size and selection.is_well_separated(words, separation)
+  require is_typed_well_enough(words[index].letters, typed, separation, max_edits)
+
+  claim means(words, typed, index, max_edits)
+
+  word = words[index].letters
+  if word.starts_with(typed) and typed.size >= separation.opening_size {
+    prove is_only_start(words, typed, index)
+    return
+  }
+
+  prove every other, rival in words {
+    if other != index { not rival.letters.starts_with(typed) }
+  } by {
+    prove 2 * edit_count(word, rival.letters.first_items(typed.size)) >= separation.min_distance
+  }
+
+  prove every other, rival in words {
+    if other != index { edit_count(word, typed) < edit_count(rival.letters, typed) }
+  } by {
+    edits.no_detour_is_shorter(word, typed, rival.letters)
+    edits.count_is_the_same_both_ways(typed, rival.letters)
+  }
+
+  prove is_closest(words, typed, words[index])
 }

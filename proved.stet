@@ -1,7 +1,9 @@
 // The laws that compare what was spelled with what is read. This file is only here for its proofs.
 import ./frame { Symbol, open, seal }
 import ./gaps
-import ./spoken { Codebook, Problem }
+import ./lookup
+import ./selection { letters_of }
+import ./spoken { Codebook, Problem, Separation }
 
 // Each of these spells some bytes, does something to the words and reads them.
 
@@ -20,6 +22,39 @@ pub fn read_text_unchanged(book: Codebook, bytes: [u8], max_edits: Size) -> spok
   text = book.encode(bytes)
   proof gaps.words_come_back(book.encode_words(bytes), " ")
   book.decode(text, max_edits)
+}
+
+// Any of the words, or all of them, may be cut short or have a slip or so.
+pub proof fn abbreviations_and_slips_are_read(
+  book: Codebook,
+  bytes: List<u8>,
+  typed: [Str],
+  separation: Separation,
+  max_edits: Size,
+) {
+  // `Codebook.new` claims this of the separation that it was given.
+  require selection.is_well_separated(book.entries, separation)
+  require book.encode_words(bytes) returns _ and typed.size == bytes.size + 1
+  require every at, word in book.encode_words(bytes) {
+    lookup.is_typed_well_enough(letters_of(word), letters_of(typed[at]), separation, max_edits)
+  }
+
+  claim spoken.bytes_of(book.decode_words(typed, max_edits)) == bytes
+
+  code = seal(book.seed, bytes)
+  prove every at, symbol in code {
+    lookup.means(book.entries, letters_of(typed[at]), 2 * symbol.place + symbol.side, max_edits)
+  } by {
+    lookup.well_enough_is_understood(
+      book.entries,
+      letters_of(typed[at]),
+      2 * symbol.place + symbol.side,
+      separation,
+      max_edits,
+    )
+  }
+
+  prove book.reads_as(typed, code, max_edits)
 }
 
 // So each law about a list of words holds for a text too, with any gap between its words.

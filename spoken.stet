@@ -38,7 +38,7 @@ pub const default_max_edits = 2
 // Two lists of words. They're kept as one, in alphabetical order, in which the lists take turns.
 // So a word that's taken for its neighbor breaks the alternation, and the reader can say where.
 pub type Codebook {
-  entries: List<Word>,
+  internal readonly entries: List<Word>,
   // This depends on the words, so that a code from other lists is unlikely to pass the check.
   internal readonly seed: u8,
 } where entries.size == word_count
@@ -195,17 +195,9 @@ internal spec fn Codebook.word_for(self, symbol: Symbol) -> Word {
   @entries[2 * symbol.place + symbol.side]
 }
 
-// What was typed starts this word and no other, or else it's a small misspelling, and this word
-// alone is closest.
-internal spec fn Codebook.means(self, typed: [Char], index: Int, max_edits: Size) -> Bool {
-  (typed.size > 0 and lookup.is_only_start(@entries, typed, index))
-    or (lookup.is_misspelling(@entries, typed, max_edits)
-      and lookup.is_only_closest(@entries, typed, index))
-}
-
 internal spec fn Codebook.reads_as(self, words: [Str], symbols: [Symbol], max_edits: Size) -> Bool {
   words.size == symbols.size and every at, symbol in symbols {
-    @means(letters_of(words[at]), 2 * symbol.place + symbol.side, max_edits)
+    lookup.means(@entries, letters_of(words[at]), 2 * symbol.place + symbol.side, max_edits)
   }
 }
 

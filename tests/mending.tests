@@ -1,4 +1,5 @@
-import spoken { Mending }
+import random
+import spoken { Codebook, Mending, Separation }
 import ./helpers { english }
 
 const coffee: List<u8> = [0xc0, 0xff, 0xee, 0x42]
@@ -77,4 +78,23 @@ test "one slip in any word never stops it from being read" (byte: u8, letter: u8
         }
     }
   }
+}
+
+test "at a distance of five, every word can have two slips at once" {
+  set_time_limit(120s)
+  var rng = random.new(1)
+  vocabulary =
+    List.filled_by(700, _ => List.filled_by(9, _ => 'a' + u8(rng.below(26))).utf8_lossy())
+  book = Codebook(vocabulary, Separation { min_distance: 5 })
+
+  bytes = List.filled_by(200, _ => u8(rng.below(256)))
+  var heard = book.encode_words(bytes)
+  for edit typed in heard {
+    for _ in 0..2 {
+      choices = slips(typed, Char('a' + u8(rng.below(26))))
+      typed = choices[rng.below(choices.size)]
+    }
+  }
+
+  expect book.decode_words(heard) is :mended(read, _) and read == bytes
 }
