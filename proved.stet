@@ -123,6 +123,101 @@ pub fn swap_is_refused(book: Codebook, bytes: [u8], at: Size, max_edits: Size) -
   false
 }
 
+// The same laws for any code that the reader accepts, however its words were cut short or
+// misspelled.
+
+// Reads the words, and returns the bytes. The numbered words are for the proofs.
+fn read_code(book: Codebook, words: [Str], max_edits: Size) -> (List<u8>, List<Symbol>)
+    fails Problem {
+  claim if succeeds {
+    result.1 == seal(book.seed, result.0) and book.reads_as(words, result.1, max_edits)
+  }
+
+  claim if succeeds {
+    result.0 == spoken.bytes_of(book.decode_words(words, max_edits))
+  }
+
+  claim fails == (book.decode_words(words, max_edits) fails _)
+
+  :exact(bytes) | :mended(bytes, _) = book.decode_words(words, max_edits)
+  (bytes, seal(book.seed, bytes))
+}
+
+pub fn typed_drop_is_placed(book: Codebook, typed: List<Text>, at: Size, max_edits: Size) -> Bool {
+  require at < typed.size
+
+  claim result
+
+  (_bytes, _code) = read_code(book, typed, max_edits) catch _ { return true }
+  var words = copy typed
+  words.remove(at)
+  proof a_dropped_word_is_placed(book.seed, _bytes, _code.without(at), at)
+  prove book.reads_as(words, _code.without(at), max_edits)
+  _ = book.decode_words(words, max_edits) catch problem {
+    return problem == if at < typed.size - 2 { :broken_alternation(at) } else { :no_check_word }
+  }
+
+  false
+}
+
+// The extra word may be a repeat, in the same spelling or another, or anything else at all.
+pub fn typed_extra_is_refused(
+  book: Codebook,
+  typed: List<Text>,
+  at: Size,
+  extra: Text,
+  max_edits: Size,
+) -> Bool {
+  require at <= typed.size
+
+  claim result
+
+  (_, _code) = read_code(book, typed, max_edits) catch _ { return true }
+  var words = copy typed
+  words.insert(at, extra)
+  (_bytes, _heard) = read_code(book, words, max_edits) catch _ { return true }
+  prove book.reads_as(typed, _heard.without(at), max_edits)
+  prove _heard.without(at) == _code
+  proof a_dropped_word_is_placed(book.seed, _bytes, _code, at)
+  false
+}
+
+pub fn typed_swap_is_refused(book: Codebook, typed: List<Text>, at: Size, max_edits: Size) -> Bool {
+  require at + 1 < typed.size
+
+  claim result
+
+  (_bytes, _code) = read_code(book, typed, max_edits) catch _ { return true }
+  var words = copy typed
+  words.swap(at, at + 1)
+  spec heard = _code.with_item_at(at, _code[at + 1]).with_item_at(at + 1, _code[at])
+  proof swapped_neighbors_are_noticed(book.seed, _bytes, heard, at)
+  prove book.reads_as(words, heard, max_edits)
+  _ = book.decode_words(words, max_edits) catch _ { return true }
+  false
+}
+
+// Whatever is typed in place of one word, and however it's mended, it never gives other bytes.
+pub fn one_word_cannot_change_the_bytes(
+  book: Codebook,
+  typed: List<Text>,
+  at: Size,
+  other: Text,
+  max_edits: Size,
+) -> Bool {
+  require at < typed.size
+
+  claim result
+
+  (bytes, _code) = read_code(book, typed, max_edits) catch _ { return true }
+  var words = copy typed
+  words[at] = other
+  (read, _heard) = read_code(book, words, max_edits) catch _ { return true }
+  prove _heard == _code.with_item_at(at, _heard[at])
+  proof if _heard[at] != _code[at] { a_wrong_word_is_noticed(book.seed, bytes, _heard, at) }
+  read == bytes
+}
+
 // The same laws for numbered words, and two that go further.
 
 pub proof fn bytes_come_back(seed: u8, bytes: [u8]) { claim open(seed, seal(seed, bytes)) == bytes }

@@ -122,6 +122,12 @@ pub fn Codebook.decode_words(self, words: [Str], max_edits: Size = default_max_e
     }
   }
 
+  claim every meant: List<Symbol> {
+    if @reads_as(words, meant, max_edits) and frame.open(@seed, meant) fails problem {
+      fails same and same == problem
+    }
+  }
+
   claim if fails problem { @is_fair_refusal(words, max_edits, problem) }
 
   (symbols, mendings) = @recognize(words, max_edits)

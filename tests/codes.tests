@@ -57,6 +57,14 @@ test "the message says where a word went missing" {
   expect "{spoken.Problem.broken_alternation(2)}".starts_with("the alternation breaks at word 3:")
 }
 
+test "mistakes are noticed in a text of abbreviations and misspellings too" {
+  expect english.decode("sec-zigzga-vec-enigam-net") is :mended(_, _)
+  expect english.decode("sec-vec-enigam-net") fails :broken_alternation(1)
+  expect english.decode("sec-zigzga-zig-vec-enigam-net") fails :broken_alternation(2)
+  expect english.decode("sec-vec-zigzga-enigam-net") fails :broken_alternation(1)
+  expect english.decode("sec-zigzga-vec-net-enigam") fails :wrong_check_word
+}
+
 test "a stranger's word is placed" {
   var words = english.encode_words([1, 2, 3])
   words[1] = "qqqqqq"
