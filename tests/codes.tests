@@ -1,10 +1,23 @@
-import spoken { Codebook, TooFewWords }
+import spoken { Codebook, Separation, TooFewWords }
 import ./helpers { ShortCode, english, english_words }
 
 test "the lists and the format stay as they are, so that old codes can be read" {
   expect english.encode([]) == "zombie"
   expect english.encode([0, 0, 0]) == "ability absent ability beggar"
   expect english.encode([0xc0, 0xff, 0xee, 0x42]) == "second zigzag vector enigma network"
+}
+
+// Any other word in the lists would almost surely change the check word.
+test "so do those for another separation" {
+  book = Codebook(english_words(), Separation { opening_size: 4, min_distance: 2 })
+  expect book.encode([0xc0, 0xff, 0xee, 0x42]) == "second zipper vector engine gerbil"
+}
+
+test "and those for another script" {
+  letters = "абвгдежзиклмнопрстуфхцчшэюя".char_list()
+  vocabulary = letters.flat_map(a => letters.map(b => "{a}{b}ёжß"))
+  book = Codebook(vocabulary, Separation { opening_size: 2, min_distance: 1 })
+  expect book.encode([0xc0, 0xff, 0xee, 0x42]) == "хаёжß ячёжß эюёжß жюёжß уяёжß"
 }
 
 test "every byte has its own word in each list" {
@@ -70,6 +83,11 @@ test "a stranger's word is placed" {
   words[1] = "qqqqqq"
   expect english.decode_words(words) fails :unknown_word(1)
   expect "{spoken.Problem.unknown_word(1)}" == "word 2 isn't one of the code's words"
+}
+
+test "the first unknown word is reported, even after a break in the alternation" {
+  expect english.decode("second vector qqqqqq z") fails :unknown_word(2)
+  expect english.decode("second vector z qqqqqq") fails :ambiguous_word(2, _)
 }
 
 test "a codebook's own words make it again" {
