@@ -70,6 +70,21 @@ test "the vocabulary's order, repeats and case make no difference" (words: List<
   expect picked(entries.join(",").upper_ascii()) == expected.upper_ascii()
 }
 
+type Small = Int where 1 <= it <= 5
+
+test "nor do they at any separation, and the picked words are picked again" (
+  words: List<List<Letter>>,
+  opening_size: Small,
+  min_distance: Small,
+) {
+  separation = Separation { opening_size, min_distance }
+  entries = words.map(word => word.map(letter => alphabet[letter]).join(""))
+  expected = picked(entries.join(","), separation)
+  expect picked((entries.reversed() + entries).join(","), separation) == expected
+  expect picked(entries.join(",").upper_ascii(), separation) == expected.upper_ascii()
+  expect picked(expected, separation) == expected
+}
+
 test "a real vocabulary gives well separated words from all over the alphabet" {
   vocabulary = english.words().list()
   words = select(vocabulary, Separation {}, 514)
