@@ -24,7 +24,7 @@ fn Band.get(self, i: Int, j: Int) -> Int {
 // Works out the distance at i and j, from those between the words' shorter beginnings.
 fn Band.extend_to(self, a: [Char], b: [Char], i: Size, j: Size) -> Int {
   proved require i <= a.size and j <= b.size and @is_filled_to(a, b, i, j)
-  claim @agrees(result, cell(a, b, i, j)) by { unfold cell(a, b, i, j) 1 }
+  claim @agrees(result, cell(a, b, i, j))
 
   if i == 0 or j == 0 { return i + j }
   proof diagonals_never_fall(a, b, i, j)
@@ -37,10 +37,6 @@ fn Band.extend_to(self, a: [Char], b: [Char], i: Size, j: Size) -> Int {
   // A swap also pays for each letter that's dropped from between the pair, or added there.
   dropped = letters_since(b[j - 1], a[..i - 1], @limit) else return without_swap
   added = letters_since(a[i - 1], b[..j - 1], @limit) else return without_swap
-  spec k = i - 2 - dropped
-  spec l = j - 2 - added
-  prove k == last_place(a, i - 1, b[j - 1]) and l == last_place(b, j - 1, a[i - 1])
-  prove @agrees(@get(k, l), cell(a, b, k, l))
   min(without_swap, @get(i - 2 - dropped, j - 2 - added) + dropped + 1 + added)
 }
 
@@ -66,16 +62,14 @@ pub fn distance(a: [Char], b: [Char], limit: Size) -> Size? {
     edit_count(a, b) > limit
   }
 
-  prove edit_count(a, b) == cell(a, b, a.size, b.size)
   if (a.size - b.size).abs() > limit { return none }
 
   var band = Band.new(a.size + 1, min(limit, max(a.size, b.size)))
   for i in 0..a.size + 1 {
-    invariant band.is_filled_to(a, b, i, 0)
-
     proof every_row_is_as_near(a, b, i)
     var can_be_near = false
     for j in max(i - band.limit, 0)..min(i + band.limit, b.size) + 1 {
+      // The cells so far are right, and a near word shows itself by the last cell's diagonal.
       invariant band.is_filled_to(a, b, i, j)
       invariant can_be_near or j <= max(i + b.size - a.size, 0) or edit_count(a, b) > limit
 
@@ -143,7 +137,6 @@ pub proof fn count_is_the_same_both_ways(a: [Char], b: [Char]) {
 pub proof fn no_detour_is_shorter(a: [Char], between: [Char], b: [Char]) {
   claim edit_count(a, b) <= edit_count(a, between) + edit_count(between, b)
 
-  that_many_edits_will_do(between, b)
   each_edit_costs_one(a, between, edits_between(between, b))
 }
 

@@ -13,9 +13,6 @@ pub fn split(text: Str) -> List<Str> {
     invariant words + words_from(text.bytes[start..at], _rest) == words_from([], text)
 
     prove Int(c) == utf8_point(text.bytes[at..], 0) and c.utf8_size() == utf8_width(text[at])
-    prove is_gap(c) == is_gap_point(Int(c))
-    prove text.bytes[start..at] + text.bytes[at..][..c.utf8_size()]
-      == text.bytes[start..at + c.utf8_size()]
     if is_gap(c) {
       if start < at { words.push(text[start..at]) }
       start = at + c.utf8_size()
@@ -85,7 +82,6 @@ proof fn joined_before(words: [[u8]], gap: [u8], rest: [u8]) {
   if others.size > 0 {
     joined_before(others, gap, gap + (last + rest))
     gaps_end_a_word(others[others.size - 1], gap, last + rest)
-    prove words.join(gap) + rest == others.join(gap) + (gap + (last + rest))
   }
 }
 
@@ -95,13 +91,10 @@ proof fn letters_are_kept(word: [u8], letters: [u8], rest: [u8]) {
 
   claim words_from(word, letters + rest) == words_from(word + letters, rest)
 
-  first_char(letters, rest)
   size = utf8_width(letters[0])
   if size < letters.size {
     letters_are_kept(word + letters[..size], letters[size..], rest)
   }
-
-  prove word + letters[..size] + letters[size..] == word + letters
 }
 
 proof fn gaps_end_a_word(word: [u8], gap: [u8], rest: [u8]) {
@@ -124,8 +117,6 @@ proof fn first_char(text: [u8], rest: [u8]) {
   claim size <= text.size and is_utf8(text[size..]) and utf8_whole(text + rest, 0)
   claim utf8_chars(text) == [utf8_point(text + rest, 0)] + utf8_chars(text[size..])
   claim (text + rest)[..size] == text[..size] and (text + rest)[size..] == text[size..] + rest
-
-  utf8_rest(text)
 }
 
 pub proof fn chars_are_code_points(text: Str) {

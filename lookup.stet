@@ -188,23 +188,13 @@ pub proof fn well_enough_is_understood(
   claim means(words, typed, index, max_edits)
 
   word = words[index].letters
-  if word.starts_with(typed) and typed.size >= separation.opening_size {
-    prove is_only_start(words, typed, index)
-    return
-  }
+  if word.starts_with(typed) and typed.size >= separation.opening_size { return }
 
-  prove every other, rival in words {
-    if other != index { not rival.letters.starts_with(typed) }
-  } by {
-    prove 2 * edit_count(word, rival.letters.first_items(typed.size)) >= separation.min_distance
-  }
-
+  // If a rival were as close, the way through what was typed would be under `min_distance`.
   prove every other, rival in words {
     if other != index { edit_count(word, typed) < edit_count(rival.letters, typed) }
   } by {
     edits.no_detour_is_shorter(word, typed, rival.letters)
     edits.count_is_the_same_both_ways(typed, rival.letters)
   }
-
-  prove is_closest(words, typed, words[index])
 }

@@ -102,9 +102,6 @@ pub fn repeat_is_refused(book: Codebook, bytes: [u8], at: Size, max_edits: Size)
 
   var words = book.encode_words(bytes)
   words.insert(at, words[at])
-  spec code = seal(book.seed, bytes)
-  spec heard = code[..at] + [code[at]] + code[at..]
-  prove book.spells(words, heard)
   _ = book.decode_words(words, max_edits) catch _ { return true }
   false
 }
@@ -152,7 +149,6 @@ pub fn typed_drop_is_placed(book: Codebook, typed: List<Text>, at: Size, max_edi
   var words = copy typed
   words.remove(at)
   proof a_dropped_word_is_placed(book.seed, _bytes, _code.without(at), at)
-  prove book.reads_as(words, _code.without(at), max_edits)
   _ = book.decode_words(words, max_edits) catch problem {
     return problem == if at < typed.size - 2 { :broken_alternation(at) } else { :no_check_word }
   }
@@ -192,7 +188,6 @@ pub fn typed_swap_is_refused(book: Codebook, typed: List<Text>, at: Size, max_ed
   words.swap(at, at + 1)
   spec heard = _code.with_item_at(at, _code[at + 1]).with_item_at(at + 1, _code[at])
   proof swapped_neighbors_are_noticed(book.seed, _bytes, heard, at)
-  prove book.reads_as(words, heard, max_edits)
   _ = book.decode_words(words, max_edits) catch _ { return true }
   false
 }

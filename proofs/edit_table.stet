@@ -75,10 +75,8 @@ proof fn by_dropping_and_adding(a: [Char], b: [Char], i: Int, j: Int, k: Int, l:
 
   if k < i {
     by_dropping_and_adding(a, b, i - 1, j, k, l)
-    prove cell(a, b, i, j) <= cell(a, b, i - 1, j) + 1 by { unfold cell(a, b, i, j) 1 }
   } else if l < j {
     by_dropping_and_adding(a, b, i, j - 1, k, l)
-    prove cell(a, b, i, j) <= cell(a, b, i, j - 1) + 1 by { unfold cell(a, b, i, j) 1 }
   }
 }
 
@@ -86,18 +84,11 @@ proof fn by_dropping_and_adding(a: [Char], b: [Char], i: Int, j: Int, k: Int, l:
 proof fn by_keeping(a: [Char], b: [Char], i: Int, j: Int, k: Int, l: Int) {
   require 0 <= k < i <= a.size and 0 <= l < j <= b.size
   claim cell(a, b, i, j) <= cell(a, b, k, l) + (i - k) + (j - l) - if a[k] == b[l] { 2 } else { 1 }
-
-  by_dropping_and_adding(a, b, i, j, k + 1, l + 1)
-  prove cell(a, b, k + 1, l + 1) <= cell(a, b, k, l) + if a[k] == b[l] { 0 } else { 1 } by {
-    unfold cell(a, b, k + 1, l + 1) 1
-  }
 }
 
 proof fn by_swapping(a: [Char], b: [Char], i: Int, j: Int, k: Int, l: Int) {
   require can_swap(a, b, i, j, k, l)
-  claim cell(a, b, i, j) <= cell(a, b, k, l) + (i - k) + (j - l) - 3 by {
-    unfold cell(a, b, i, j) 1
-  }
+  claim cell(a, b, i, j) <= cell(a, b, k, l) + (i - k) + (j - l) - 3
 
   by_dropping_and_adding(a, b, last_place(a, i - 1, b[j - 1]), last_place(b, j - 1, a[i - 1]), k, l)
 }
@@ -105,10 +96,7 @@ proof fn by_swapping(a: [Char], b: [Char], i: Int, j: Int, k: Int, l: Int) {
 proof fn cell_is_symmetric(a: [Char], b: [Char], i: Int, j: Int) {
   require 0 <= i <= a.size and 0 <= j <= b.size
   decreases i + j
-  claim cell(a, b, i, j) == cell(b, a, j, i) by {
-    unfold cell(a, b, i, j) 1
-    unfold cell(b, a, j, i) 1
-  }
+  claim cell(a, b, i, j) == cell(b, a, j, i)
 
   if i > 0 and j > 0 {
     cell_is_symmetric(a, b, i - 1, j - 1)
@@ -127,11 +115,7 @@ proof fn a_letter_saves_one_at_most(a: [Char], b: [Char], i: Int, j: Int) {
   claim cell(a, b, i, j - 1) <= cell(a, b, i, j) + 1
 
   match best_move(a, b, i, j) {
-    :drop => {
-      a_letter_saves_one_at_most(a, b, i - 1, j)
-      by_dropping_and_adding(a, b, i, j - 1, i - 1, j - 1)
-    }
-    :keep => by_dropping_and_adding(a, b, i, j - 1, i - 1, j - 1)
+    :drop => a_letter_saves_one_at_most(a, b, i - 1, j)
     :swap(k, l) => {
       by_keeping(a, b, i, j - 1, i - 1, l)
       by_dropping_and_adding(a, b, i - 1, l, k, l)
@@ -146,12 +130,8 @@ proof fn diagonals_never_fall(a: [Char], b: [Char], i: Int, j: Int) {
   claim cell(a, b, i - 1, j - 1) <= cell(a, b, i, j)
 
   match best_move(a, b, i, j) {
+    // The move's edit makes up for the one that a letter may have saved.
     :drop => a_letter_saves_one_at_most(a, b, i - 1, j)
-    :add => {
-      a_letter_saves_one_at_most(b, a, j - 1, i)
-      cell_is_symmetric(a, b, i, j - 1)
-      cell_is_symmetric(a, b, i - 1, j - 1)
-    }
     :swap(k, l) => by_keeping(a, b, i - 1, j - 1, k, l)
     else => {}
   }

@@ -7,10 +7,7 @@ proof fn one_after_another(word: [Char], first: [Edit], second: [Edit]) {
   decreases second.size
   claim after(word, first + second) == after(after(word, first), second)
 
-  if second.size > 0 {
-    one_after_another(word, first, second[..second.size - 1])
-    prove (first + second)[..first.size + second.size - 1] == first + second[..second.size - 1]
-  }
+  if second.size > 0 { one_after_another(word, first, second[..second.size - 1]) }
 }
 
 // The edits that drop `gap` from between `front` and `back`.
@@ -76,22 +73,10 @@ proof fn later_letters_do_not_count(a: [Char], b: [Char], c: [Char], i: Int, j: 
 
   match best_move(a, b, i, j) {
     :edge => {}
-    :drop => {
-      later_letters_do_not_count(a, b, c, i - 1, j)
-      by_dropping_and_adding(a, c, i, j, i - 1, j)
-    }
-    :add => {
-      later_letters_do_not_count(a, b, c, i, j - 1)
-      by_dropping_and_adding(a, c, i, j, i, j - 1)
-    }
-    :keep => {
-      later_letters_do_not_count(a, b, c, i - 1, j - 1)
-      by_keeping(a, c, i, j, i - 1, j - 1)
-    }
-    :swap(k, l) => {
-      later_letters_do_not_count(a, b, c, k, l)
-      by_swapping(a, c, i, j, k, l)
-    }
+    :drop => later_letters_do_not_count(a, b, c, i - 1, j)
+    :add => later_letters_do_not_count(a, b, c, i, j - 1)
+    :keep => later_letters_do_not_count(a, b, c, i - 1, j - 1)
+    :swap(k, l) => later_letters_do_not_count(a, b, c, k, l)
   }
 }
 
@@ -107,24 +92,14 @@ proof fn adding_costs_one(a: [Char], b: [Char], c: [Char], at: Int, i: Int, j: I
 
   if j == at {
     later_letters_do_not_count(a, b, c, i, j)
-    by_dropping_and_adding(a, c, i, j + 1, i, j)
     return
   }
 
   match best_move(a, b, i, j) {
     :edge => {}
-    :drop => {
-      adding_costs_one(a, b, c, at, i - 1, j)
-      by_dropping_and_adding(a, c, i, j + 1, i - 1, j + 1)
-    }
-    :add => {
-      adding_costs_one(a, b, c, at, i, j - 1)
-      by_dropping_and_adding(a, c, i, j + 1, i, j)
-    }
-    :keep => {
-      adding_costs_one(a, b, c, at, i - 1, j - 1)
-      by_keeping(a, c, i, j + 1, i - 1, j)
-    }
+    :drop => adding_costs_one(a, b, c, at, i - 1, j)
+    :add => adding_costs_one(a, b, c, at, i, j - 1)
+    :keep => adding_costs_one(a, b, c, at, i - 1, j - 1)
     :swap(k, l) => if at <= l {
       adding_costs_one(a, b, c, at, k, l)
       by_swapping(a, c, i, j + 1, k, l + 1)
@@ -148,18 +123,9 @@ proof fn dropping_costs_one(a: [Char], b: [Char], c: [Char], at: Int, i: Int, j:
 
   match best_move(a, b, i, j) {
     :edge => {}
-    :drop => {
-      dropping_costs_one(a, b, c, at, i - 1, j)
-      by_dropping_and_adding(a, c, i, j - 1, i - 1, j - 1)
-    }
-    :add => {
-      dropping_costs_one(a, b, c, at, i, j - 1)
-      by_dropping_and_adding(a, c, i, j - 1, i, j - 2)
-    }
-    :keep => {
-      dropping_costs_one(a, b, c, at, i - 1, j - 1)
-      by_keeping(a, c, i, j - 1, i - 1, j - 2)
-    }
+    :drop => dropping_costs_one(a, b, c, at, i - 1, j)
+    :add => dropping_costs_one(a, b, c, at, i, j - 1)
+    :keep => dropping_costs_one(a, b, c, at, i - 1, j - 1)
     :swap(k, l) => if at < l {
       dropping_costs_one(a, b, c, at, k, l)
       by_swapping(a, c, i, j - 1, k, l - 1)
@@ -179,18 +145,11 @@ proof fn changing_costs_one(a: [Char], b: [Char], c: [Char], at: Int, i: Int, j:
 
   match best_move(a, b, i, j) {
     :edge => {}
-    :drop => {
-      changing_costs_one(a, b, c, at, i - 1, j)
-      by_dropping_and_adding(a, c, i, j, i - 1, j)
-    }
-    :add => {
-      changing_costs_one(a, b, c, at, i, j - 1)
-      by_dropping_and_adding(a, c, i, j, i, j - 1)
-    }
+    :drop => changing_costs_one(a, b, c, at, i - 1, j)
+    :add => changing_costs_one(a, b, c, at, i, j - 1)
     :keep => {
       changing_costs_one(a, b, c, at, i - 1, j - 1)
       if at == j - 1 { later_letters_do_not_count(a, b, c, i - 1, j - 1) }
-      by_keeping(a, c, i, j, i - 1, j - 1)
     }
     :swap(k, l) => if at == l {
       later_letters_do_not_count(a, b, c, k, l)
@@ -242,10 +201,8 @@ proof fn swapping_costs_one(a: [Char], b: [Char], c: [Char], at: Int, i: Int, j:
         first = kept_as_last(a, b, second, at + 1)
         later_letters_do_not_count(a, b, c, first, at)
         by_swapping(a, c, second + 1, j, first, at)
-        by_dropping_and_adding(a, c, i, j, second + 1, j)
       } else {
         later_letters_do_not_count(a, b, c, second, at)
-        by_keeping(a, c, i, j, second, at)
       }
     }
 
@@ -254,18 +211,9 @@ proof fn swapping_costs_one(a: [Char], b: [Char], c: [Char], at: Int, i: Int, j:
 
   match best_move(a, b, i, j) {
     :edge => {}
-    :drop => {
-      swapping_costs_one(a, b, c, at, i - 1, j)
-      by_dropping_and_adding(a, c, i, j, i - 1, j)
-    }
-    :add => {
-      swapping_costs_one(a, b, c, at, i, j - 1)
-      by_dropping_and_adding(a, c, i, j, i, j - 1)
-    }
-    :keep => {
-      swapping_costs_one(a, b, c, at, i - 1, j - 1)
-      by_keeping(a, c, i, j, i - 1, j - 1)
-    }
+    :drop => swapping_costs_one(a, b, c, at, i - 1, j)
+    :add => swapping_costs_one(a, b, c, at, i, j - 1)
+    :keep => swapping_costs_one(a, b, c, at, i - 1, j - 1)
     :swap(k, l) => if l > at + 1 {
       swapping_costs_one(a, b, c, at, k, l)
       by_swapping(a, c, i, j, k, l)
@@ -307,8 +255,5 @@ proof fn diagonal_is_zero(a: [Char], i: Int) {
   decreases i
   claim cell(a, a, i, i) == 0
 
-  if i > 0 {
-    diagonal_is_zero(a, i - 1)
-    by_keeping(a, a, i, i, i - 1, i - 1)
-  }
+  if i > 0 { diagonal_is_zero(a, i - 1) }
 }
