@@ -21,16 +21,25 @@ fn Band.get(self, i: Int, j: Int) -> Int {
   if (i - j).abs() > @limit { @limit + 1 } else { @cells[@index(i, j)] }
 }
 
-// Works out the distance at i and j, from those between the words' shorter beginnings.
-fn Band.extend_to(self, a: [Char], b: [Char], i: Size, j: Size) -> Int {
-  proved require i <= a.size and j <= b.size and @is_filled_to(a, b, i, j)
-  claim @agrees(result, cell(a, b, i, j))
+// Works out the distance between `a` and `b`, from those between their shorter beginnings. Only the
+// proof needs the whole words that they begin.
+fn Band.extend_to(
+  self,
+  a: [Char],
+  b: [Char],
+  whole_a: ProofOnly<List<Char>>,
+  whole_b: ProofOnly<List<Char>>,
+) -> Int {
+  proved require a.is_prefix_of(whole_a) and b.is_prefix_of(whole_b)
+  proved require @is_filled_to(whole_a, whole_b, a.size, b.size)
+  claim @agrees(result, cell(whole_a, whole_b, a.size, b.size))
 
+  (i, j) = (a.size, b.size)
   if i == 0 or j == 0 { return i + j }
-  proof diagonals_never_fall(a, b, i, j)
-  prove @agrees(@get(i - 1, j - 1), cell(a, b, i - 1, j - 1))
-  prove @agrees(@get(i - 1, j), cell(a, b, i - 1, j))
-  prove @agrees(@get(i, j - 1), cell(a, b, i, j - 1))
+  proof diagonals_never_fall(whole_a, whole_b, i, j)
+  prove @agrees(@get(i - 1, j - 1), cell(whole_a, whole_b, i - 1, j - 1))
+  prove @agrees(@get(i - 1, j), cell(whole_a, whole_b, i - 1, j))
+  prove @agrees(@get(i, j - 1), cell(whole_a, whole_b, i, j - 1))
   if a[i - 1] == b[j - 1] { return @get(i - 1, j - 1) }
   without_swap = 1 + min(@get(i - 1, j - 1), min(@get(i - 1, j), @get(i, j - 1)))
 
@@ -73,7 +82,7 @@ pub fn distance(a: [Char], b: [Char], limit: Size) -> Size? {
       invariant band.is_filled_to(a, b, i, j)
       invariant can_be_near or j <= max(i + b.size - a.size, 0) or edit_count(a, b) > limit
 
-      edits = band.extend_to(a, b, i, j)
+      edits = band.extend_to(a[..i], b[..j], proof_only(a), proof_only(b))
       band.cells[band.index(i, j)] = edits
       if edits <= limit { can_be_near = true }
     }
