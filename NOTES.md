@@ -16,12 +16,14 @@
 2. If I drop a word, repeat a word or swap two neighbors, I'm told. That includes the check word.
 3. If a word goes missing, I'm told where.
 4. My misspelling is mended only when a single word is closest, and never without my being told.
+   A word that I typed right, in full or cut short, is never reported as mended.
 5. No two words in the lists start alike or are spelled nearly alike, and all are from my vocabulary.
 6. The other side builds the same lists from the same vocabulary.
 
 ## Other rules that a user would notice
 - Words may be separated by whitespace, hyphens, commas or periods.
-- Case doesn't count, but accents do: a missing accent is one edit.
+- Case doesn't count, but accents do: a missing accent is one edit. Case follows Unicode's default
+  rules, so Turkish I typed for ı, or İ for i, is an edit too.
 - Any start that only one word has is an abbreviation, even if it's under three letters.
 - What starts a word is read as an abbreviation, and is never mended into another word. A misspelled
   abbreviation is compared with whole words only, so it's usually refused.

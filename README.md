@@ -70,29 +70,50 @@ Two or more mistakes at once can pass the check, about one time in 256. It guard
 accidents, and anyone can compute it.
 
 ## What's proved and what's tested
-These are proved for every codebook and byte string, of `encode_words` and `decode_words`, when the
-words are typed in full as the lists spell them (proved.stet):
-- The bytes come back exactly, with their length.
-- Dropping a word, repeating one or swapping two neighbors is refused, and that includes the check
-  word.
+These are proved for every codebook and byte string. proved.stet has the laws about whole codes.
+
+**Spelling and reading**
+- The bytes come back exactly, with their length, both from a text and from a list of words.
+- They also come back if each word is either cut no shorter than its opening, or has a few slips:
+  fewer than half of `min_distance`, and no more than `max_edits`. By default, that's three letters
+  or one slip.
+- No word in the lists holds a gap. Words that are joined with a gap, such as a space, a hyphen, a
+  comma or a period, are read just as their list is. So what follows holds for such a text too.
+
+**Mistakes,** in any code that would have been accepted, even with abbreviations and misspellings
+- Dropping a word, adding or repeating one, or swapping two neighbors is refused, and that includes
+  the check word.
 - A dropped word's position is reported. If it was one of the last two, the problem is
   `:no_check_word`.
+- Whatever is typed in place of one word, the code is either refused or gives the same bytes.
 
-These are proved too:
-- Whenever `decode_words` returns bytes, it has read each word as the one that those bytes have in
-  that place. What was typed either starts that word and no other, or is closer to it than to any
-  other and is reported as a mending.
-- A codebook's words are all from the vocabulary, have different openings, and are at least
-  `min_distance` edits apart.
-- Once the words are recognized, a code with one word in place of another is refused.
+**Abbreviations and mendings**
+- Each word that's accepted is read as the one that the returned bytes have in that place. What was
+  typed either starts that word and no other, or else starts no word and is a small misspelling:
+  closer to that word than to any other, within `max_edits`, and under half of its letters. A code
+  whose words are all typed in those ways is accepted.
+- Each misspelled word is reported as a mending, once and in order, and no other word is.
+- A word is called unknown only if it's empty, or starts no word and is no small misspelling of a
+  closest one. An ambiguous word's list has just the words that it starts, or that tie for closest.
+- Completions are just the words that start with what was typed.
 
-Those proofs take the count of edits and the folding of case as given, and don't rule out a panic.
-The count is tested against trying every edit on short words. These are only tested as well:
-- joining words into a text, and splitting them again
-- that abbreviations are accepted, that one slip in a full word never stops it from being read, and
-  that no word is one slip from the start of another
-- completions, and the words that an ambiguous one could be
-- that enough words are found, and the same ones whatever the vocabulary's order
+**The lists**
+- Their words are all from the vocabulary, and have at least `opening_size` and `min_distance`
+  letters.
+- Any two have different openings and are at least `min_distance` edits apart, and each is at least
+  half that far from any start of the other.
+- A vocabulary is refused only if no other entry could be added to the words that were picked.
+- Wherever edits are counted, the count is the fewest that turn one spelling into the other, for
+  words of any length (edits.stet).
+
+The proofs are about calls that return, so they don't rule out a panic. They count and compare
+letters after Unicode's case folding and normalizing, and take those as given. These are only tested:
+- that folding, which characters a word may hold, and which other characters are gaps
+- that the defaults are three letters, three edits apart, and two edits to mend
+- that enough words are found, and the same ones whatever the vocabulary's order, repeats and case
+- that the lists and the check word stay the same from one version to the next
+- what `lists()` and `words()` return, and that words are offered in alphabetical order
+- which problem is reported when there are several, and the messages
 - that a code from other lists is refused, which fails about one time in 256
 
 Building a codebook takes about 0.1 s, and reading takes about a microsecond for each word that
