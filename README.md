@@ -85,7 +85,7 @@ These are proved for every codebook and byte string. proved.stet has the laws ab
   the check word.
 - A dropped word's position is reported. If it was one of the last two, the problem is
   `:no_check_word`.
-- Whatever is typed in place of one word, the code is either refused or gives the same bytes.
+- Whatever word is typed in place of one of them, the code is refused or gives the same bytes.
 
 **Abbreviations and mendings**
 - Each word that's accepted is read as the one that the returned bytes have in that place. What was
@@ -107,7 +107,9 @@ These are proved for every codebook and byte string. proved.stet has the laws ab
   words of any length (edits.stet).
 
 The proofs are about calls that return, so they don't rule out a panic. They count and compare
-letters after Unicode's case folding and normalizing, and take those as given. These are only tested:
+letters after Unicode's case folding and normalizing, which they take as given.
+
+These are only tested:
 - that folding, which characters a word may hold, and which other characters are gaps
 - that the defaults are three letters, three edits apart, and two edits to mend
 - that enough words are found, and the same ones whatever the vocabulary's order, repeats and case
