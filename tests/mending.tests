@@ -49,6 +49,10 @@ test "a very long word is unknown" {
   expect english.decode("z".repeat(100_000)) fails :unknown_word(0)
 }
 
+test "and it's refused promptly, even if the caller allows any number of edits" {
+  expect english.decode("c0ffee42".repeat(20_000), 1_000_000) fails :unknown_word(0)
+}
+
 fn slips(word: Str, letter: Char) -> List<Text> {
   var found = List<Text>()
   for at in 0..=word.size {
