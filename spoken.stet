@@ -2,6 +2,7 @@
 
 pub module
 
+import ./edits
 import ./frame { Symbol }
 import ./gaps
 import ./lookup
@@ -129,6 +130,11 @@ pub fn Codebook.decode_words(self, words: [Str], max_edits: Size = default_max_e
   }
 
   claim if fails problem { @is_fair_refusal(words, max_edits, problem) }
+
+  // The codebook bounds the work of comparing two words, whatever is typed or allowed.
+  claim before edits.distance(_, _, limit) {
+    any word in @entries { limit <= word.letters.size }
+  }
 
   (symbols, mendings) = @recognize(words, max_edits)
   bytes = frame.open(@seed, symbols)
