@@ -91,7 +91,9 @@ pub fn find(words: [Word], typed: [Char], max_edits: Size) -> Found {
   if starts.size == 1 { return :start_of(starts[0]) }
   if starts.size > 1 { return :several(starts) }
 
-  (near, edits) = nearest(words, typed, max_edits)
+  // No slip that's longer than every word is small, and counting that far is slow.
+  longest = words.max_by(word => word.letters.size) else return :nothing
+  (near, edits) = nearest(words, typed, min(max_edits, longest.letters.size))
   if not near.any(index => is_small_slip(words[index], edits)) { return :nothing }
   if near.size == 1 { :closest(near[0]) } else { :several(near) }
 }
