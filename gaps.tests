@@ -15,3 +15,23 @@ test pieces {
 test "it agrees with the library's splitter" (text: Text) {
   expect split(text) == unicode.split_where(text, is_gap).filter(word => not word.is_empty())
 }
+
+fn chars_with(property: Str) -> List<Char> {
+  ranges = unicode.property_ranges(property) else panic("Unicode has no such property")
+  var chars = List<Char>()
+  for range in ranges.chunks(2) {
+    for point in range[0]..=range[1] { chars.push(Char.of(u32(point)) else continue) }
+  }
+
+  chars
+}
+
+// Unicode's terminal punctuation is what ends a phrase or a sentence in each script.
+test "every script's spaces, dashes, commas and periods are gaps" {
+  marks = chars_with(each("White_Space", "Dash_Punctuation", "Terminal_Punctuation"))
+  expect not marks.is_empty()
+  for mark in marks {
+    if mark is '!' | ':' | ';' | '?' { continue }
+    expect pieces("one{mark}two") == "one|two"
+  }
+}
