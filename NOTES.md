@@ -21,7 +21,8 @@
 6. The other side builds the same lists from the same vocabulary.
 
 ## Other rules that a user would notice
-- Words may be separated by whitespace, hyphens, commas or periods.
+- Words may be separated by whitespace, hyphens, commas or periods, of any script. Outside ASCII, so
+  may dashes and most other punctuation, but not brackets or quotation marks.
 - Case doesn't count, but accents do: a missing accent is one edit. Case follows Unicode's default
   rules, so Turkish I typed for ı, or İ for i, is an edit too.
 - Any start that only one word has is an abbreviation, even if it's under three letters.

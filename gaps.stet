@@ -2,7 +2,17 @@
 //
 // `unicode.split_where` would do the job, but it has no claims for a proof to use.
 
-pub fn is_gap(c: Char) -> Bool { c.is_space() or c is '-' | ',' | '.' }
+import unicode
+
+pub fn is_gap(c: Char) -> Bool {
+  if c.is_space() { return true }
+
+  // The rest of ASCII's punctuation is left in the word, to be mended as a slip of the finger.
+  if Int(c) < 128 { return c is '-' | ',' | '.' }
+
+  // Unicode has no category for just commas and periods, and files them under other punctuation.
+  unicode.category(c) is :dash_punctuation | :other_punctuation
+}
 
 pub fn split(text: Str) -> List<Str> {
   claim result == words_from([], text)

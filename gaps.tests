@@ -1,5 +1,3 @@
-import unicode
-
 fn pieces(text: Str) -> Text { split(text).join("|") }
 
 test pieces {

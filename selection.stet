@@ -82,8 +82,11 @@ fn is_usable(word: Word, separation: Separation) -> Bool {
 
 // Anything else is hard to say or to see, or might be read as the gap between two words.
 fn is_part_of_word(c: Char) -> Bool {
-  (unicode.is_letter(c) or unicode.category(c) is :nonspacing_mark | :spacing_mark)
-    and not unicode.is_default_ignorable(c)
+  match unicode.category(c) {
+    :uppercase_letter | :lowercase_letter | :titlecase_letter | :modifier_letter | :other_letter
+      | :nonspacing_mark | :spacing_mark => not unicode.is_default_ignorable(c)
+    else => false
+  }
 }
 
 fn fits_among(word: Word, chosen: [Word], separation: Separation) -> Bool {

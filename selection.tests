@@ -57,6 +57,15 @@ test "a word holds letters and their marks, and no punctuation, digits or symbol
   expect not "’–、٣€🐯\u{a0}\u{200d}\u{20dd}\u{fe0f}".chars.any(is_part_of_word)
 }
 
+test "every visible letter of every script may be in a word" {
+  for point in 0..0x11_0000 {
+    c = Char.of(u32(point)) else continue
+    is_mark = unicode.category(c) is :nonspacing_mark | :spacing_mark
+    expect is_part_of_word(c)
+      == ((unicode.is_letter(c) or is_mark) and not unicode.is_default_ignorable(c))
+  }
+}
+
 // With so few letters, generated words often clash.
 const alphabet: [Str; 4] = ["a", "b", "c", "A"]
 

@@ -105,9 +105,9 @@ pub fn Codebook.encode_words(self, bytes: [u8]) -> List<Text> {
   frame.seal(@seed, bytes).map(symbol => @spelling_of(symbol))
 }
 
-// Reads a code whose words have whitespace, hyphens, commas or periods between them. A word may be
-// cut short, as long as no other word starts the same way. One that's misspelled by up to
-// `max_edits` edits is mended, if a single word is closest and most of that word was typed right.
+// Reads a code whose words have whitespace, hyphens, commas or periods between them, in any script.
+// A word may be cut short, as long as no other word starts the same way. One that's misspelled by
+// up to `max_edits` edits is mended, if a single word is closest and most of it was typed right.
 pub fn Codebook.decode(self, text: Str, max_edits: Size = default_max_edits) -> Reading
     fails Problem {
   @decode_words(gaps.split(text), max_edits)
