@@ -56,11 +56,13 @@ letter, or swaps two neighbors. To change the threes, pass a separation such as
 `spoken.Separation { opening_size: 4, min_distance: 3 }`. A greater distance needs more words.
 
 Expect to need about 3,000 ordinary English words. Those of about six letters are picked first, in
-one pass, so a vocabulary that only just holds enough may be refused. Any script will do. Words are
-compared by spelling and not by sound, so leave out any that you wouldn't want said.
+one pass, so a vocabulary that only just holds enough may be refused, and adding a word can leave
+fewer. Any script will do. Words are compared by spelling and not by sound, so leave out any that
+sound alike, as kernel and colonel do, or that you wouldn't want said.
 
 Both sides need the same vocabulary and separation, and one added word can change the lists. To fix
-them for good, save `book.words()` and use that as the vocabulary.
+them for good, save `book.words()` and use that as the vocabulary. Its order, repeats and case make
+no difference, except that Turkish ı and i aren't the same letters as their capitals.
 
 ## The code
 Bytes take their words from the two lists in turn. The check word comes from the same list as the
@@ -78,7 +80,8 @@ These are proved for every codebook and byte string. proved.stet has the laws ab
   fewer than half of `min_distance`, and no more than `max_edits`. By default, that's three letters
   or one slip.
 - No word in the lists holds a gap. Words that are joined with a gap, such as a space, a hyphen, a
-  comma or a period, are read just as their list is. So what follows holds for such a text too.
+  comma or a period, are read just as their list is. So these rules hold for such a text too,
+  unless a slip puts a gap inside a word. In a text, "enig,a" is two words.
 
 **Mistakes,** in any code that would have been accepted, even with abbreviations and misspellings
 - Dropping a word, adding or repeating one, or swapping two neighbors is refused, and that includes
@@ -96,6 +99,7 @@ These are proved for every codebook and byte string. proved.stet has the laws ab
 - A word is called unknown only if it's empty, or starts no word and is no small misspelling of a
   closest one. An ambiguous word's list has just the words that it starts, or that tie for closest.
 - Completions are just the words that start with what was typed.
+- However large `max_edits` is, the reader counts no more edits than the longest word has letters.
 
 **The lists**
 - Their words are all from the vocabulary, and have at least `opening_size` and `min_distance`
@@ -114,9 +118,10 @@ These are only tested:
 - that the defaults are three letters, three edits apart, and two edits to mend
 - that enough words are found, and the same ones whatever the vocabulary's order, repeats and case
 - that the lists and the check word stay the same from one version to the next
-- what `lists()` and `words()` return, and that words are offered in alphabetical order
+- what `lists()` and `words()` return, and that words are offered in Unicode's order (é after z)
+- that a very long word is refused promptly
 - which problem is reported when there are several, and the messages
 - that a code from other lists is refused, which fails about one time in 256
 
 Building a codebook takes about 0.1 s, and reading takes about a microsecond for each word that
-needs no mending.
+needs no mending, and 0.1 ms for each one that does.
