@@ -10,6 +10,23 @@
   half of the alphabet.
 - **How small is a small misspelling?** Up to two edits, unless the caller says otherwise, and fewer
   than half of the word's letters.
+- **Should invisible characters be ignored?** Today each is an edit. A code that's pasted with a
+  byte order mark or a direction mark is reported as mended, or is refused, though it looks right.
+  A vocabulary's entry that holds one is passed over, which can change the lists.
+- **Should Turkish ı and İ match their other case?** Today they don't. A Turkish code that's typed
+  in capitals is mended or refused, and a vocabulary in capitals gives other lists. Matching them
+  would change the lists of existing vocabularies that have those letters.
+- **Should a Korean syllable count as one letter?** Today it does, so a word needs three syllables
+  by default, and a half-typed syllable has no completions: 가 doesn't offer 간각. Counting its
+  parts would change the lists.
+- **Should picking try harder?** It makes one pass, so 514 words that make a codebook can be refused
+  once a word is added, with advice to add more. A second pass for just the refused vocabularies
+  would keep existing lists.
+- **Should words that sound alike be kept apart?** The spec only asks for spelling, so kernel and
+  colonel can both be picked. The reader catches one taken for the other, but two people who only
+  compare aloud wouldn't.
+- **Should the Unicode version be fixed?** Letters and their case follow the toolchain's, so an
+  upgrade could change the lists of a vocabulary that has very new characters.
 
 ## Rules that must always hold
 1. I get back exactly the bytes that I spelled, and as many of them, even none or all zeros.
