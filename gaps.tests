@@ -1,3 +1,5 @@
+import ./tests/helpers { chars_with }
+
 fn pieces(text: Str) -> Text { split(text).join("|") }
 
 test pieces {
@@ -12,16 +14,6 @@ test pieces {
 
 test "it agrees with the library's splitter" (text: Text) {
   expect split(text) == unicode.split_where(text, is_gap).filter(word => not word.is_empty())
-}
-
-fn chars_with(property: Str) -> List<Char> {
-  ranges = unicode.property_ranges(property) else panic("Unicode has no such property")
-  var chars = List<Char>()
-  for range in ranges.chunks(2) {
-    for point in range[0]..=range[1] { chars.push(Char.of(u32(point)) else continue) }
-  }
-
-  chars
 }
 
 // Unicode's terminal punctuation is what ends a phrase or a sentence in each script.

@@ -1,6 +1,6 @@
 // Text that's copied from a message or a page can hold characters that nobody sees.
-import spoken { Mending }
-import ./helpers { english }
+import spoken { Codebook, Mending, Problem, Reading, Separation }
+import ./helpers { ShortCode, english, invisibles }
 
 const coffee: List<u8> = [0xc0, 0xff, 0xee, 0x42]
 
@@ -42,4 +42,94 @@ test "in a list, an entry with nothing to see is an empty word" {
 
 test "invisible characters don't hide the completions" {
   expect english.completions("\u{200e}ve") == ["vector", "velvet", "verdict", "veteran"]
+}
+
+test "every invisible character is ignored, wherever it stands" {
+  for c in invisibles {
+    expect english.decode("{c}s{c}ec{c} {c}{c} zig-{c}-vec eni net {c}", 0) == :exact(coffee)
+    expect english.decode_words(["{c} sec {c}", "z{c}ig", "vec", "eni", "net"], 0) == :exact(coffee)
+    expect english.completions("{c}z{c}o{c}") == ["zodiac", "zombie"]
+    expect english.completions("{c}").size == spoken.word_count
+  }
+}
+
+test "one doesn't keep an accent from its letter" {
+  greek = "αβγδεζηθικλμνξοπρστυφχψω".char_list()
+  vocabulary = greek.flat_map(a => greek.map(b => "{a}{b}ός"))
+  book = Codebook(vocabulary, Separation { opening_size: 2, min_distance: 1 })
+  word = book.encode([])
+  for c in invisibles {
+    expect book.decode("{word[..4]}ο{c}\u{301}ς", 0) == :exact([])
+  }
+}
+
+// These are a control, a format character and a blank symbol, which Unicode doesn't call ignorable.
+test "other characters that are hard to see are still edits" {
+  typed = "sec{each('\u{1}', '\u{600}', '\u{2800}')}ond"
+  expect english.decode("{typed} zig vec eni net")
+    == :mended(coffee, [Mending { at: 0, typed, word: "second" }])
+}
+
+type Slip = skip(u8) | letter(u8) | space(u8) | cut_word(u8)
+type Slips = List<Slip> where it.size <= 4
+
+fn with_slips(code: Str, slips: [Slip]) -> Text {
+  var text = "{code}"
+  for slip in slips {
+    :skip(place) | :letter(place) | :space(place) | :cut_word(place) = slip
+    at = Int(place) % (text.size + 1)
+    (before, rest) = (text[..at], text[at..])
+    text = match slip {
+      :skip(_) => "{before}{rest[min(1, rest.size)..]}"
+      :letter(_) => "{before}x{rest}"
+      :space(_) => "{before} {rest}"
+      :cut_word(_) => "{before}{rest[rest.find_or_end(' ')..]}"
+    }
+  }
+
+  text
+}
+
+// Each stray is a place in the text, and which invisible character goes there.
+fn with_invisibles(text: Str, strays: [(u8, u16)]) -> Text {
+  var chars = text.char_list()
+  for (place, which) in strays {
+    chars.insert(Int(place) % (chars.size + 1), invisibles[Int(which) % invisibles.size])
+  }
+
+  Text.from_chars(chars)
+}
+
+// The same reading, with its mendings quoting these words.
+fn quoting(reading: Reading, words: [Str]) -> Reading {
+  :mended(bytes, mendings) = reading else return reading
+  :mended(bytes, mendings.map(mending => Mending { ..mending, typed: words[mending.at] }))
+}
+
+test "invisible characters change no reading, problem or completion" (
+  bytes: ShortCode,
+  slips: Slips,
+  strays: List<(u8, u16)>,
+  max_edits: u8,
+) {
+  limit = Int(max_edits) % 4
+  typed = with_slips(english.encode(bytes), slips)
+  pasted = with_invisibles(typed, strays)
+  (typed_list, pasted_list) = (typed.split(' ').list(), pasted.split(' ').list())
+  pasted_words = pasted_list.filter(word => not word.chars.all(c => invisibles.has(c)))
+
+  expect outcome(() => english.decode(pasted, limit))
+    == outcome(() => quoting(english.decode(typed, limit), pasted_words))
+  expect outcome(() => english.decode_words(pasted_list, limit))
+    == outcome(() => quoting(english.decode_words(typed_list, limit), pasted_list))
+  for at, word in pasted_list {
+    expect english.completions(word) == english.completions(typed_list[at])
+  }
+}
+
+type Outcome = accepted(Reading) | refused(Problem)
+
+fn outcome(decode: fn() -> Reading fails Problem) -> Outcome {
+  reading = decode() catch problem { return :refused(problem) }
+  :accepted(reading)
 }
