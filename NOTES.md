@@ -10,9 +10,6 @@
   half of the alphabet.
 - **How small is a small misspelling?** Up to two edits, unless the caller says otherwise, and fewer
   than half of the word's letters.
-- **Should invisible characters be ignored?** Today each is an edit. A code that's pasted with a
-  byte order mark or a direction mark is reported as mended, or is refused, though it looks right.
-  A vocabulary's entry that holds one is passed over, which can change the lists.
 - **Should Turkish ı and İ match their other case?** Today they don't. A Turkish code that's typed
   in capitals is mended or refused, and a vocabulary in capitals gives other lists. Matching them
   would change the lists of existing vocabularies that have those letters.
@@ -36,10 +33,13 @@
    A word that I typed right, in full or cut short, is never reported as mended.
 5. No two words in the lists start alike or are spelled nearly alike, and all are from my vocabulary.
 6. The other side builds the same lists from the same vocabulary.
+7. Invisible characters in what I type or paste never change the bytes, the problem and its
+   position, which words are mended, or the completions.
 
 ## Other rules that a user would notice
 - Words may be separated by whitespace, hyphens, commas or periods, of any script. Outside ASCII, so
   may dashes and most other punctuation, but not brackets or quotation marks.
+- A mending quotes the word as it was typed, with any invisible characters.
 - Case doesn't count, but accents do: a missing accent is one edit. Case follows Unicode's default
   rules, so Turkish I typed for ı, or İ for i, is an edit too.
 - Any start that only one word has is an abbreviation, even if it's under three letters.

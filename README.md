@@ -49,6 +49,11 @@ demo/main.stet is a longer program, which also handles the refusals.
 
 Positions count from 0. A Problem prints as a message for people, which counts from 1.
 
+Pasted text can hold invisible characters, such as a direction mark or a soft hyphen. The reader and
+`completions` ignore all that Unicode calls default ignorable, so even a zero width space is no gap.
+In a text, they alone make no word and take no position. In a list, an entry with nothing else is an
+empty word, and is unknown.
+
 ## The vocabulary
 A codebook takes 514 words. No two begin with the same three letters, any two are at least three
 edits apart, and none is one edit from the start of another. An edit adds, drops or changes a
@@ -81,7 +86,8 @@ These are proved for every codebook and byte string. proved.stet has the laws ab
   or one slip.
 - No word in the lists holds a gap. Words that are joined with a gap, such as a space, a hyphen, a
   comma or a period, are read just as their list is. So these rules hold for such a text too,
-  unless a slip puts a gap inside a word. In a text, "enig,a" is two words.
+  unless a slip puts a gap inside a word, or a word has nothing visible. In a text, "enig,a" is two
+  words.
 
 **Mistakes,** in any code that would have been accepted, even with abbreviations and misspellings
 - Dropping a word, adding or repeating one, or swapping two neighbors is refused, and that includes
@@ -111,10 +117,12 @@ These are proved for every codebook and byte string. proved.stet has the laws ab
   words of any length (edits.stet).
 
 The proofs are about calls that return, so they don't rule out a panic. They count and compare
-letters after Unicode's case folding and normalizing, which they take as given.
+letters after invisible characters are dropped, and after Unicode's case folding and normalizing,
+all of which they take as given.
 
 These are only tested:
 - that folding, which characters a word may hold, and which other characters are gaps
+- that invisible characters change no reading, problem or completion
 - that the defaults are three letters, three edits apart, and two edits to mend
 - that enough words are found, and the same ones whatever the vocabulary's order, repeats and case
 - that the lists and the check word stay the same from one version to the next

@@ -14,6 +14,15 @@ pub fn is_gap(c: Char) -> Bool {
   unicode.category(c) is :dash_punctuation | :other_punctuation
 }
 
+// Whether there's nothing to see in it, which is true of an empty text too.
+fn is_invisible(text: Str) -> Bool {
+  claim result == not has_visible(text)
+
+  proof chars_are_code_points(text)
+  text.chars.all(unicode.is_default_ignorable)
+}
+
+// A word keeps its invisible characters, so that it can be quoted, but they alone don't make one.
 pub fn split(text: Str) -> List<Str> {
   claim result == words_from([], text)
 
@@ -24,14 +33,14 @@ pub fn split(text: Str) -> List<Str> {
 
     prove Int(c) == utf8_point(text.bytes[at..], 0) and c.utf8_size() == utf8_width(text[at])
     if is_gap(c) {
-      if start < at { words.push(text[start..at]) }
+      if not is_invisible(text[start..at]) { words.push(text[start..at]) }
       start = at + c.utf8_size()
     }
 
     at += c.utf8_size()
   }
 
-  if start < at { words.push(text[start..at]) }
+  if not is_invisible(text[start..at]) { words.push(text[start..at]) }
   words
 }
 
@@ -41,11 +50,15 @@ pub spec fn is_gap_point(point: Int) -> Bool {
   0 <= point < 0x11_0000 and Char.of(u32(point)) is some(c) and is_gap(c)
 }
 
+pub spec fn has_visible(text: [u8]) -> Bool {
+  any point in utf8_chars(text) { not unicode.is_default_ignorable_spec(point) }
+}
+
 // The words of a text, where `word` has been read since the last gap and `rest` is still to come.
 pub spec fn words_from(word: [u8], rest: [u8]) -> [[u8]] {
   decreases rest.size
 
-  ended: [[u8]] = if word.size == 0 { [] } else { [word] }
+  ended: [[u8]] = if has_visible(word) { [word] } else { [] }
   if rest.size == 0 or not utf8_whole(rest, 0) { return ended }
   size = utf8_width(rest[0])
   if is_gap_point(utf8_point(rest, 0)) {
@@ -55,7 +68,9 @@ pub spec fn words_from(word: [u8], rest: [u8]) -> [[u8]] {
   }
 }
 
-pub spec fn is_one_word(text: [u8]) -> Bool {
+pub spec fn is_one_word(text: [u8]) -> Bool { has_visible(text) and is_unbroken(text) }
+
+spec fn is_unbroken(text: [u8]) -> Bool {
   text.size > 0 and is_utf8(text) and every point in utf8_chars(text) { not is_gap_point(point) }
 }
 
@@ -96,7 +111,7 @@ proof fn joined_before(words: [[u8]], gap: [u8], rest: [u8]) {
 }
 
 proof fn letters_are_kept(word: [u8], letters: [u8], rest: [u8]) {
-  require is_one_word(letters)
+  require is_unbroken(letters)
   decreases letters.size
 
   claim words_from(word, letters + rest) == words_from(word + letters, rest)

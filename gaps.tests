@@ -1,19 +1,21 @@
-import ./tests/helpers { chars_with }
+import ./tests/helpers { chars_with, invisibles }
 
 fn pieces(text: Str) -> Text { split(text).join("|") }
 
 test pieces {
-  ""                      => ""
-  " -,."                  => ""
-  "one"                   => "one"
-  "one two"               => "one|two"
-  ", one-two.\r\nthree, " => "one|two|three"
-  "山\u{3000}川\u{a0}é"   => "山|川|é"
-  "it's a/b;c_d"          => "it's|a/b;c_d"
+  ""                           => ""
+  " -,."                       => ""
+  "one"                        => "one"
+  "one two"                    => "one|two"
+  ", one-two.\r\nthree, "      => "one|two|three"
+  "山\u{3000}川\u{a0}é"        => "山|川|é"
+  "\u{200e} a\u{200b}b \u{ad}" => "a\u{200b}b"
+  "it's a/b;c_d"               => "it's|a/b;c_d"
 }
 
 test "it agrees with the library's splitter" (text: Text) {
-  expect split(text) == unicode.split_where(text, is_gap).filter(word => not word.is_empty())
+  parts = unicode.split_where(text, is_gap)
+  expect split(text) == parts.filter(word => word.chars.any(c => not invisibles.has(c)))
 }
 
 // Unicode's terminal punctuation is what ends a phrase or a sentence in each script.

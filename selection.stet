@@ -31,8 +31,16 @@ pub fn Word.hash(self, earlier: u32) -> u32 {
   hash
 }
 
-// Case doesn't count, and nor does whether an accent was typed apart from its letter.
-pub fn letters_of(text: Str) -> List<Char> { unicode.name_key(text).char_list() }
+// Case doesn't count, and nor do invisible characters, or whether an accent was typed apart from
+// its letter.
+pub fn letters_of(text: Str) -> List<Char> {
+  // Most words have none, and needn't be copied.
+  if not text.chars.any(unicode.is_default_ignorable) { return unicode.name_key(text).char_list() }
+
+  // They're dropped before the rest is normalized, since one could stand before an accent.
+  visible = text.chars.filter(c => not unicode.is_default_ignorable(c))
+  unicode.name_key(Text.from_chars(visible)).char_list()
+}
 
 // Returns up to `count` words from the vocabulary, in the order of their letters.
 //

@@ -108,12 +108,13 @@ pub fn Codebook.encode_words(self, bytes: [u8]) -> List<Text> {
 // Reads a code whose words have whitespace, hyphens, commas or periods between them, in any script.
 // A word may be cut short, as long as no other word starts the same way. One that's misspelled by
 // up to `max_edits` edits is mended, if a single word is closest and most of it was typed right.
+// Invisible characters are ignored, wherever they stand.
 pub fn Codebook.decode(self, text: Str, max_edits: Size = default_max_edits) -> Reading
     fails Problem {
   @decode_words(gaps.split(text), max_edits)
 }
 
-// Reads a code that's already split into words.
+// Reads a code that's already split into words. One with nothing to see in it is unknown.
 pub fn Codebook.decode_words(self, words: [Str], max_edits: Size = default_max_edits) -> Reading
     fails Problem {
   claim if succeeds { @is_fair_reading(words, max_edits, result) }

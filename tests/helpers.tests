@@ -1,5 +1,5 @@
-import unicode
 import spoken { Codebook }
+import unicode
 
 const vocabulary: Str = embed "../demo/vocabulary.txt"
 
