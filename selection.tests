@@ -1,3 +1,5 @@
+import ./tests/helpers { chars_with, invisibles }
+
 const english: Str = embed "demo/vocabulary.txt"
 
 fn picked(vocabulary: Str, separation: Separation = Separation {}) -> Text {
@@ -92,6 +94,35 @@ test "nor do they at any separation, and the picked words are picked again" (
   expect picked((entries.reversed() + entries).join(","), separation) == expected
   expect picked(entries.join(",").upper_ascii(), separation) == expected.upper_ascii()
   expect picked(expected, separation) == expected
+}
+
+const margins: [Str; 4] = ["\u{feff}", " ", "\r\n", "\u{3000}"]
+
+type Margin = List<Letter> where it.size <= 4
+
+fn margin_text(margin: Margin) -> Text { margin.map(part => margins[part]).join("") }
+
+test "any mix of byte order marks and whitespace around the entries makes no difference" (
+  words: List<(Margin, List<Letter>, Margin)>,
+) {
+  var plain = List<Text>(), saved = List<Text>()
+  for (before, word, after) in words {
+    entry = word.map(letter => alphabet[letter]).join("")
+    plain.push(entry)
+    saved.push("{margin_text(before)}{entry}{margin_text(after)}")
+  }
+
+  expect picked(saved.join(",")) == picked(plain.join(","))
+}
+
+// Trimming or ignoring any more would change the lists of vocabularies that have no such mark.
+test "nothing else that's hard to see is trimmed, and nothing is dropped from inside an entry" {
+  spaces = chars_with("White_Space")
+  for c in spaces + invisibles + chars_with("Control") + chars_with("Format") {
+    expected = if c == '\u{feff}' or spaces.has(c) { "walnut" } else { "" }
+    expect picked("{c}walnut") == expected and picked("walnut{c}") == expected
+    expect picked("wal{c}nut") == ""
+  }
 }
 
 test "a real vocabulary gives well separated words from all over the alphabet" {
