@@ -32,7 +32,8 @@
 4. My misspelling is mended only when a single word is closest, and never without my being told.
    A word that I typed right, in full or cut short, is never reported as mended.
 5. No two words in the lists start alike or are spelled nearly alike, and all are from my vocabulary.
-6. The other side builds the same lists from the same vocabulary.
+6. The other side builds the same lists from the same vocabulary, whether or not it was saved with
+   a byte order mark.
 7. Invisible characters in what I type or paste never change the bytes, the problem and its
    position, which words are mended, or the completions.
 
@@ -51,7 +52,8 @@
 - An unknown or ambiguous word is reported before a break in the alternation. Only the first problem
   is reported, without the mendings that came before it.
 - No bytes are spelled as one word, the last of the second list. No words at all are refused.
-- A vocabulary's entries are trimmed. Those with anything but letters and their marks, or with fewer
-  letters than `opening_size` or `min_distance`, are passed over.
+- A vocabulary's entries are trimmed of whitespace and byte order marks (U+FEFF), in any mix. Those
+  that then have an invisible character, anything else but letters and their marks, or fewer letters
+  than `opening_size` or `min_distance`, are passed over.
 - Messages quote no words, since a code may be a secret.
 - Which words are picked, and the check word, are a format: changing either breaks existing codes.

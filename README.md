@@ -67,7 +67,9 @@ sound alike, as kernel and colonel do, or that you wouldn't want said.
 
 Both sides need the same vocabulary and separation, and one added word can change the lists. To fix
 them for good, save `book.words()` and use that as the vocabulary. Its order, repeats and case make
-no difference, except that Turkish ı and i aren't the same letters as their capitals.
+no difference, except that Turkish ı and i aren't the same letters as their capitals. Nor do
+whitespace and byte order marks around an entry, but one with any other invisible character is
+passed over.
 
 ## The code
 Bytes take their words from the two lists in turn. The check word comes from the same list as the
@@ -108,8 +110,8 @@ These are proved for every codebook and byte string. proved.stet has the laws ab
 - However large `max_edits` is, the reader counts no more edits than the longest word has letters.
 
 **The lists**
-- Their words are all from the vocabulary, and have at least `opening_size` and `min_distance`
-  letters.
+- Their words are all trimmed entries of the vocabulary, and have at least `opening_size` and
+  `min_distance` letters.
 - Any two have different openings and are at least `min_distance` edits apart, and each is at least
   half that far from any start of the other.
 - A vocabulary is refused only if no other entry could be added to the words that were picked.
@@ -122,6 +124,7 @@ all of which they take as given.
 
 These are only tested:
 - that folding, which characters a word may hold, and which other characters are gaps
+- how a vocabulary's entries are trimmed, and so that a byte order mark doesn't change the lists
 - that invisible characters change no reading, problem or completion
 - that the defaults are three letters, three edits apart, and two edits to mend
 - that enough words are found, and the same ones whatever the vocabulary's order, repeats and case

@@ -67,13 +67,19 @@ pub fn select(vocabulary: [Str], separation: Separation, count: Size) -> List<Wo
 fn best_first(vocabulary: [Str]) -> List<Word> {
   claim every word in result { is_from(word, vocabulary) }
   claim every entry in vocabulary {
-    any word in result { word.spelling == unicode.trim(entry) }
+    any word in result { word.spelling == trimmed(entry) }
   }
 
-  var words = vocabulary.map(entry => Word(unicode.trim(entry)))
+  var words = vocabulary.map(entry => Word(trimmed(entry)))
   words.sort_by(word => (word.letters[..], word.spelling[..]))
   words.sort_by_int(rank)
   words
+}
+
+// An editor may put a byte order mark at the start of a file. Other invisible characters are left
+// in, so that their entries are passed over: trimming those too would change existing lists.
+fn trimmed(entry: Str) -> Str {
+  unicode.trim_where(entry, c => c.is_space() or c == '\u{feff}')
 }
 
 // A hash orders the words of one size, or a large vocabulary would fill the lists from A to C.
@@ -152,7 +158,7 @@ pub spec fn is_well_separated(words: [Word], separation: Separation) -> Bool {
 }
 
 pub spec fn is_from(word: Word, vocabulary: [Str]) -> Bool {
-  any entry in vocabulary { word.spelling == unicode.trim(entry) }
+  any entry in vocabulary { word.spelling == trimmed(entry) }
 }
 
 pub spec fn is_candidate(spelling: Str, separation: Separation) -> Bool {
@@ -176,7 +182,7 @@ pub spec fn is_far_from(word: [Char], other: [Char], separation: Separation) -> 
 
 // No entry could be added to these words.
 pub spec fn leaves_nothing_out(words: [Word], vocabulary: [Str], separation: Separation) -> Bool {
-  every entry in vocabulary { has_no_place(unicode.trim(entry), words, separation) }
+  every entry in vocabulary { has_no_place(trimmed(entry), words, separation) }
 }
 
 spec fn has_no_place(spelling: Str, words: [Word], separation: Separation) -> Bool {

@@ -54,7 +54,8 @@ pub type Codebook {
 Codebook is Equal
 
 // Builds the lists from a vocabulary, whose order, repeats and case make no difference. Entries
-// that are too short, or have anything but letters in them, are passed over.
+// are trimmed of whitespace and byte order marks. Those that are then too short, or have anything
+// but letters in them, are passed over.
 pub fn Codebook.new(vocabulary: [Str], separation: Separation = Separation {}) -> Codebook
     fails TooFewWords {
   claim if succeeds {
