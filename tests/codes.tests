@@ -50,6 +50,11 @@ test "the hyphens, commas and periods of other keyboards and typesetters separat
   expect english.decode(english.encode_words([1, 2, 3]).join(gap)) == :exact([1, 2, 3])
 }
 
+test "brackets and quotation marks don't separate words" {
+  mark = each("「", "“")
+  expect english.decode("second{mark}zigzag vector enigma network") fails :unknown_word(0)
+}
+
 test "no words aren't the code for no bytes" {
   expect english.decode(each("", " - ")) fails :no_check_word
 }
