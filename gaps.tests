@@ -30,7 +30,13 @@ test "every script's spaces, dashes, commas and periods are gaps" {
 
 test "no script's brackets or quotation marks are gaps" {
   marks = chars_with(
-    each("Open_Punctuation", "Close_Punctuation", "Initial_Punctuation", "Final_Punctuation")
+    each(
+      "Open_Punctuation",
+      "Close_Punctuation",
+      "Initial_Punctuation",
+      "Final_Punctuation",
+      "Quotation_Mark",
+    )
   )
   expect not marks.is_empty()
   for mark in marks { expect pieces("one{mark}two") == "one{mark}two" }
