@@ -11,7 +11,8 @@ pub fn is_gap(c: Char) -> Bool {
   if Int(c) < 128 { return c is '-' | ',' | '.' }
 
   // Unicode has no category for just commas and periods, and files them under other punctuation.
-  unicode.category(c) is :dash_punctuation | :other_punctuation
+  // The two fullwidth quotation marks are there too, and no quotation mark is a gap.
+  unicode.category(c) is :dash_punctuation | :other_punctuation and c is not '\u{ff02}' | '\u{ff07}'
 }
 
 // Whether there's nothing to see in it, which is true of an empty text too.

@@ -51,7 +51,7 @@ test "the hyphens, commas and periods of other keyboards and typesetters separat
 }
 
 test "brackets and quotation marks don't separate words" {
-  mark = each("「", "“", "\u{ff02}", "＇")
+  mark = each("「", "“", "\u{ff02}", "\u{ff07}")
   expect english.decode("second{mark}zigzag vector enigma network") fails :unknown_word(0)
 }
 
