@@ -1,29 +1,7 @@
 # Notes
 
 ## Open questions about the spec
-- **Which list is the check word from?** The spec doesn't say. If it simply took the next turn, a
-  code that lost its last word would still alternate, and 1 in 256 of those would pass the check.
-  "Always detected" rules that out, so the check word comes from the *same* list as the word before
-  it. That's how a reader knows that the code has ended.
-- **"Differ in their opening letters"** is read as: no two words, in either list, begin with the
-  same three letters (the caller can change the three). It isn't read as giving each list its own
-  half of the alphabet.
-- **How small is a small misspelling?** Up to two edits, unless the caller says otherwise, and fewer
-  than half of the word's letters.
-- **Should Turkish ı and İ match their other case?** Today they don't. A Turkish code that's typed
-  in capitals is mended or refused, and a vocabulary in capitals gives other lists. Matching them
-  would change the lists of existing vocabularies that have those letters.
-- **Should a Korean syllable count as one letter?** Today it does, so a word needs three syllables
-  by default, and a half-typed syllable has no completions: 가 doesn't offer 간각. Counting its
-  parts would change the lists.
-- **Should picking try harder?** It makes one pass, so 514 words that make a codebook can be refused
-  once a word is added, with advice to add more. A second pass for just the refused vocabularies
-  would keep existing lists.
-- **Should words that sound alike be kept apart?** The spec only asks for spelling, so kernel and
-  colonel can both be picked. The reader catches one taken for the other, but two people who only
-  compare aloud wouldn't.
-- **Should the Unicode version be fixed?** Letters and their case follow the toolchain's, so an
-  upgrade could change the lists of a vocabulary that has very new characters.
+There are none.
 
 ## Rules that must always hold
 1. I get back exactly the bytes that I spelled, and as many of them, even none or all zeros.
@@ -38,6 +16,11 @@
    position, which words are mended, or the completions.
 
 ## Other rules that a user would notice
+- The check word comes from the *same* list as the word before it. If it took the next turn, a code
+  that lost its last word would still alternate, and 1 in 256 of those would pass the check.
+- Openings are unique across both lists together. Neither list has its own part of the alphabet.
+- A small misspelling is up to two edits, unless the caller says otherwise, and fewer than half of
+  the word's letters.
 - Words may be separated by whitespace, hyphens, commas or periods, of any script. Outside ASCII, so
   may dashes and most other punctuation, but not brackets or quotation marks.
 - A mending quotes the word as it was typed, with any invisible characters.

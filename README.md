@@ -62,14 +62,23 @@ letter, or swaps two neighbors. To change the threes, pass a separation such as
 
 Expect to need about 3,000 ordinary English words. Those of about six letters are picked first, in
 one pass, so a vocabulary that only just holds enough may be refused, and adding a word can leave
-fewer. Any script will do. Words are compared by spelling and not by sound, so leave out any that
-sound alike, as kernel and colonel do, or that you wouldn't want said.
+fewer. Words are picked by spelling alone, so leave out any that sound alike, as kernel and colonel
+do, or that you wouldn't want said.
+
+Any script will do. A Korean syllable counts as one letter, so a word needs three syllables by
+default, and a half-typed syllable has no completions: 가 doesn't offer 간각.
 
 Both sides need the same vocabulary and separation, and one added word can change the lists. To fix
 them for good, save `book.words()` and use that as the vocabulary. Its order, repeats and case make
-no difference, except that Turkish ı and i aren't the same letters as their capitals. Nor do
-whitespace and byte order marks around an entry, but one with any other invisible character is
-passed over.
+no difference, except that Turkish ı and i aren't the same letters as their capitals, so a Turkish
+vocabulary in capitals gives other lists. Whitespace and byte order marks around an entry are
+trimmed, and an entry that still has an invisible character is passed over.
+
+The Unicode version is that of the Stet toolchain that builds your program (`unicode.version`). It
+decides which characters are letters, and how they're folded and normalized. So if a vocabulary has
+characters that a newer version adds or changes, two toolchains can make different lists from it,
+and the two sides then refuse each other's codes. Even a saved `book.words()` can be refused, or
+give other lists. With such a vocabulary, build both sides with the same Unicode version.
 
 ## The code
 Bytes take their words from the two lists in turn. The check word comes from the same list as the
