@@ -17,6 +17,9 @@ fn main() {
   var words = book.encode_words(bytes)
   if book.decode(words.join(" ")) != :exact(bytes) { panic("the bytes didn't come back") }
 
+  pasted = "\u{feff}".repeat(1_000_000) + words.join("\u{200e} \u{200b} \u{ad}")
+  if book.decode(pasted) != :exact(bytes) { panic("invisible characters changed the reading") }
+
   words.remove(654_321)
   _ = book.decode_words(words) catch problem {
     if problem == :broken_alternation(654_321) { return }
