@@ -14,6 +14,12 @@ There are none.
    a byte order mark.
 7. Invisible characters in what I type or paste never change the bytes, the problem and its
    position, which words are mended, or the completions.
+8. A comparison tells me of a match exactly when the reader, given the same words and edits, returns
+   my bytes. I can't overlook that a match was mended.
+9. The slips that I'm told are all that differs: putting them right gives my code, and no shorter
+   list would. I'm told none for words that the reader accepts as another code.
+10. No answer of a comparison spells out my code. Only mendings hold words, and each comes from what
+    was heard alone.
 
 ## Other rules that a user would notice
 - The check word comes from the *same* list as the word before it. If it took the next turn, a code
@@ -30,13 +36,18 @@ There are none.
 - What starts a word is read as an abbreviation, and is never mended into another word. A misspelled
   abbreviation is compared with whole words only, so it's usually refused.
 - Mending searches both lists, and neither the alternation nor the check word breaks a tie.
-- If the slip is small for any of the closest words, they're all offered as ambiguous. If it's small
-  for none, the word is unknown, even where it would be small for a longer word that's farther.
+- If a misspelling is small for any of the closest words, they're all offered as ambiguous. If it's
+  small for none, the word is unknown, even where it would be small for a longer word that's farther.
 - An unknown or ambiguous word is reported before a break in the alternation. Only the first problem
   is reported, without the mendings that came before it.
 - No bytes are spelled as one word, the last of the second list. No words at all are refused.
 - A vocabulary's entries are trimmed of whitespace and byte order marks (U+FEFF), in any mix. Those
   that then have an invisible character, anything else but letters and their marks, or fewer letters
   than `opening_size` or `min_distance`, are passed over.
+- A comparison places a missing word only within the slips that I allow. "Too different" is a
+  refusal: it accepts no word, and so has no positions and no mendings.
+- "Another code" doesn't give that code's bytes. The reader does.
+- A slip's message counts the heard words, since those are what the speaker can find again. For a
+  missing word it counts mine. An answer's message says which heard words were mended.
 - Messages quote no words, since a code may be a secret.
 - Which words are picked, and the check word, are a format: changing either breaks existing codes.
