@@ -24,6 +24,15 @@ pub table Kind | my_words: Size | heard_words: Size {
 // A slip that comes after `my_at` of my words, and after `heard_at` heard words.
 pub data Slip { kind: Kind, my_at: Size, heard_at: Size }
 
+// Whether the heard words start my code, and some of it is still to come.
+pub fn is_unfinished(mine: [Symbol], heard: [Symbol?]) -> Bool {
+  for at in 0..heard.size {
+    if not agree(mine, heard, at, at) { return false }
+  }
+
+  heard.size < mine.size
+}
+
 // Returns the fewest slips in order, or none if there are more than `max_slips`.
 pub fn between(mine: [Symbol], heard: [Symbol?], max_slips: Size) -> List<Slip>? {
   // No more slips are ever needed than the longer code has words.

@@ -8,10 +8,15 @@ import ./gaps
 import ./lookup
 import ./problem
 import ./selection { Word, letters_of }
+import ./slips
+
+part comparing
 
 pub type Problem = problem.Problem
 pub type Separation = selection.Separation
 pub type Count = selection.Count
+pub type Slip = slips.Slip
+pub type SlipKind = slips.Kind
 
 // How many words a codebook has, in its two lists together.
 pub const word_count = 2 * frame.list_size
@@ -35,6 +40,7 @@ pub type Reading =
   | mended(List<u8>, List<Mending>)
 
 pub const default_max_edits = 2
+pub const default_max_slips = 3
 
 // Two lists of words. They're kept as one, in alphabetical order, in which the lists take turns.
 // So a word that's taken for its neighbor breaks the alternation, and the reader can say where.
