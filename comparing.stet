@@ -11,6 +11,30 @@ pub type Comparison =
   | slips(List<Slip>, List<Mending>)  // The fewest that turn my code into the words, in order.
   | too_different                     // That would take more slips than were allowed.
 
+// The messages count from 1, as people do. They quote no words, since a code may be a secret.
+Comparison is Shown {
+  fn text(self) -> Text {
+    match self {
+      :exact_match => "the codes match"
+      :mended_match(mendings) => "the codes match" + mending_note(mendings)
+      :another_code(mendings) => "that is another code" + mending_note(mendings)
+      :unfinished(count, mendings) =>
+        "the code is unfinished after {count.with_noun("word", "words")}" + mending_note(mendings)
+      :slips(found, mendings) => found.map(slip => "{slip}").join("; ") + mending_note(mendings)
+      :too_different => "the codes are too different"
+    }
+  }
+}
+
+fn mending_note(mendings: [Mending]) -> Text {
+  numbers = mendings.map(mending => "{mending.at + 1}").join(", ")
+  match mendings.size {
+    0 => ""
+    1 => " (heard word {numbers} was mended)"
+    else => " (heard words {numbers} were mended)"
+  }
+}
+
 // Compares a text with the code for `bytes`. Each word is read on its own, just as `decode` would
 // read it, and up to `max_slips` slips are told.
 //

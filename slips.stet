@@ -24,6 +24,21 @@ pub table Kind | my_words: Size | heard_words: Size {
 // A slip that comes after `my_at` of my words, and after `heard_at` heard words.
 pub data Slip { kind: Kind, my_at: Size, heard_at: Size }
 
+// The messages count from 1, as people do.
+Slip is Shown {
+  fn text(self) -> Text {
+    number = @heard_at + 1
+    match @kind {
+      :swapped => "heard words {number} and {number + 1} are swapped"
+      :missing => "word {@my_at + 1} of the code is missing"
+      :extra => "heard word {number} is extra"
+      :repeated => "heard word {number} repeats the one before it"
+      :wrong => "heard word {number} is wrong"
+      :unclear => "heard word {number} is unclear"
+    }
+  }
+}
+
 // Whether the heard words start my code, and some of it is still to come.
 pub fn is_unfinished(mine: [Symbol], heard: [Symbol?]) -> Bool {
   for at in 0..heard.size {

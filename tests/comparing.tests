@@ -97,6 +97,24 @@ test "the defaults are two edits and three slips, for a text and for a list" {
   expect english.compare_words(coffee, heard.words().list()) == expected
 }
 
+fn message(heard: Str) -> Text { "{english.compare(coffee, heard)}" }
+
+test message {
+  "sec zig vec eni net"       => "the codes match"
+  "secnod zig vec eni net"    => "the codes match (heard word 1 was mended)"
+  "secnod zig vectro eni net" => "the codes match (heard words 1, 3 were mended)"
+  "zombie"                    => "that is another code"
+  "zmobie"                    => "that is another code (heard word 1 was mended)"
+  ""                          => "the code is unfinished after 0 words"
+  "secnod"                    => "the code is unfinished after 1 word (heard word 1 was mended)"
+  "sec zig wal eni net"       => "heard word 3 is wrong"
+  "sec zig ve enigam net"     => "heard word 3 is unclear (heard word 4 was mended)"
+  "sec zig zig vec eni net"   => "heard word 3 repeats the one before it"
+  "app sec zig vec net"       => "heard word 1 is extra; word 4 of the code is missing"
+  "zig vec net eni"           => "word 1 of the code is missing; heard words 3 and 4 are swapped"
+  "appel ban cac dra eag"     => "the codes are too different"
+}
+
 type Mishap = drop | repeat | swap | replace | cut | misspell | garble | stop
 type Mishaps = List<(Mishap, u8)> where it.size <= 4
 
