@@ -1,4 +1,5 @@
-// A program that uses the package. It spells a pairing code, and reads back what people might type.
+// A program that uses the package. It spells a pairing code, reads back what people might type, and
+// compares what they might say with the code.
 import codec
 import spoken { Codebook }
 
@@ -24,9 +25,15 @@ fn read_back(book: Codebook, typed: Str) {
   }
 }
 
+fn compare(book: Codebook, bytes: [u8], heard: Str) {
+  Console.print("Heard: {heard}")
+  Console.print("  {book.compare(bytes, heard)}")
+}
+
 fn main() {
   book = Codebook(vocabulary.words().list())
-  code = book.encode([0xc0, 0xff, 0xee, 0x42])
+  bytes: List<u8> = [0xc0, 0xff, 0xee, 0x42]
+  code = book.encode(bytes)
   Console.print("Say: {code}")
 
   read_back(book, code)
@@ -38,4 +45,11 @@ fn main() {
   read_back(book, "second zigzag vector network enigma")
 
   Console.print("ve… could be {book.completions("ve").join(", ")}")
+
+  compare(book, bytes, code)
+  compare(book, bytes, "secnod zig vec eni net")
+  compare(book, bytes, "second zigzag vector enrich nibble")
+  compare(book, bytes, "second zigzag")
+  compare(book, bytes, "second walnut vector network enigma")
+  compare(book, bytes, "apple banana cactus dragon eagle")
 }

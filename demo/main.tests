@@ -23,6 +23,18 @@ test "the demo reads what it can, and says why it refuses the rest" {
     > second zigzag vector network enigma
       refused: the check word doesn't match: a word is wrong or out of place, or the word lists differ
     ve… could be vector, velvet, verdict, veteran
+    Heard: second zigzag vector enigma network
+      the codes match
+    Heard: secnod zig vec eni net
+      the codes match (heard word 1 was mended)
+    Heard: second zigzag vector enrich nibble
+      that is another code
+    Heard: second zigzag
+      the code is unfinished after 2 words
+    Heard: second walnut vector network enigma
+      heard word 2 is wrong; heard words 4 and 5 are swapped
+    Heard: apple banana cactus dragon eagle
+      the codes are too different
 
     """
 }
