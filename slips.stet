@@ -11,6 +11,8 @@
 
 import ./frame { Symbol }
 
+part proofs/fewest_slips
+
 // What went wrong, and how many words of each code that takes up.
 pub table Kind | my_words: Size | heard_words: Size {
   swapped      | 2              | 2  // Two neighbors came in the opposite order.
@@ -50,14 +52,27 @@ pub fn is_unfinished(mine: [Symbol], heard: [Symbol?]) -> Bool {
 
 // Returns the fewest slips in order, or none if there are more than `max_slips`.
 pub fn between(mine: [Symbol], heard: [Symbol?], max_slips: Size) -> List<Slip>? {
+  claim if result is some(found) { found.size <= max_slips and explains(found, mine, heard) }
+  claim every other: List<Slip> {
+    if other.size <= max_slips and explains(other, mine, heard) {
+      result is some(found) and found.size <= other.size
+    }
+  }
+
+  proof no_fewer_will_do(mine, heard)
+
   // No more slips are ever needed than the longer code has words.
   limit = min(max_slips, max(mine.size, heard.size))
 
   var fronts = List<Front>(), front = Front { lowest_shift: 0, starts: [] }
   for count in 0..limit + 1 {
+    invariant fronts.size == count and count <= fewest(mine, heard, 0, 0)
+    invariant front.is_right(mine, heard, count - 1, limit)
+    invariant every n, earlier in fronts { earlier.is_right(mine, heard, n - 1, limit) }
+
     next = front.widened(mine, heard, count, limit)
     fronts.push(front)
-    if next.covers(0, 0) { return slips_through(fronts, mine, heard) }
+    if next.covers(0, 0) { return slips_through(fronts, mine, heard, proof_only(limit)) }
     front = next
   }
 
@@ -74,6 +89,9 @@ fn Front.covers(self, i: Int, j: Int) -> Bool { @start(j - i) is some(start) and
 
 // Returns the front for `count` slips, given that this one is for one fewer.
 fn Front.widened(self, mine: [Symbol], heard: [Symbol?], count: Size, limit: Size) -> Front {
+  proved require @is_right(mine, heard, count - 1, limit)
+  claim result.is_right(mine, heard, count, limit)
+
   // A slip changes the shift by one at most. Leaving out the shifts that are too far from 0 for the
   // slips that remain keeps each front narrow when either code is short.
   last_shift = heard.size - mine.size
@@ -81,12 +99,29 @@ fn Front.widened(self, mine: [Symbol], heard: [Symbol?], count: Size, limit: Siz
   highest_shift = min(last_shift + count, limit - count)
 
   var starts = List<Int>()
-  for shift in lowest_shift..highest_shift + 1 { starts.push(@next_start(mine, heard, shift)) }
+  for shift in lowest_shift..highest_shift + 1 {
+    invariant starts.size == shift - lowest_shift
+    invariant every n, start in starts { is_start(mine, heard, lowest_shift + n, count, start) }
+
+    starts.push(@next_start(mine, heard, shift, proof_only(count), proof_only(limit)))
+  }
+
   Front { lowest_shift, starts }
 }
 
 // How far back one more slip gets at this shift, along with the words that agree before it.
-fn Front.next_start(self, mine: [Symbol], heard: [Symbol?], shift: Int) -> Int {
+fn Front.next_start(
+  self,
+  mine: [Symbol],
+  heard: [Symbol?],
+  shift: Int,
+  count: ProofOnly<Int>,
+  limit: ProofOnly<Int>,
+) -> Int {
+  proved require @is_right(mine, heard, count - 1, limit)
+  proved require shift.abs() <= limit - count and (heard.size - mine.size - shift).abs() <= count
+  claim is_start(mine, heard, shift, count, result)
+
   var at = min(mine.size, heard.size - shift)
   if @start(shift) is some(start) {
     at = min(at, start - if are_swapped(mine, heard, start - 2, start - 2 + shift) { 2 } else { 1 })
@@ -94,25 +129,66 @@ fn Front.next_start(self, mine: [Symbol], heard: [Symbol?], shift: Int) -> Int {
 
   if @start(shift - 1) is some(after_missing) { at = min(at, after_missing - 1) }
   if @start(shift + 1) is some(after_extra) { at = min(at, after_extra) }
-  while agree(mine, heard, at - 1, at - 1 + shift) { at -= 1 }
+  spec first = max(at, max(0, -shift))
+  proof steps_from(mine, heard, first, first + shift)
+  proof front_near(self, mine, heard, count - 1, limit, first, first + shift)
+  while agree(mine, heard, at - 1, at - 1 + shift) {
+    invariant at <= first
+    invariant is_enough_from(mine, heard, shift, count, at)
+
+    proof agreeing_is_best(mine, heard, at - 1, at - 1 + shift)
+    at -= 1
+  }
+
+  proof steps_from(mine, heard, at - 1, at - 1 + shift)
+  proof front_near(self, mine, heard, count - 1, limit, at - 1, at - 1 + shift)
+  proof a_start_is_found(mine, heard, shift, count, at)
   at
 }
 
 // Goes through both codes from the start. `fronts[n]` has the places that need fewer than n slips.
-fn slips_through(fronts: [Front], mine: [Symbol], heard: [Symbol?]) -> List<Slip> {
+fn slips_through(
+  fronts: [Front],
+  mine: [Symbol],
+  heard: [Symbol?],
+  limit: ProofOnly<Int>,
+) -> List<Slip> {
+  proved require fronts.size - 1 == fewest(mine, heard, 0, 0) <= limit
+  proved require every n, front in fronts { front.is_right(mine, heard, n - 1, limit) }
+  claim result.size == fronts.size - 1 and explains(result, mine, heard)
+
   var slips = List<Slip>(), i = 0, j = 0
   for left in reverse 1..fronts.size {
+    invariant is_place(mine, heard, i, j) and explains_up_to(slips, mine, heard, i, j)
+    invariant fewest(mine, heard, i, j) == left - 1
+    invariant (j - i).abs() <= slips.size == fronts.size - left
+
     while agree(mine, heard, i, j) {
+      invariant is_place(mine, heard, i, j) and explains_up_to(slips, mine, heard, i, j)
+      invariant fewest(mine, heard, i, j) == left and (j - i).abs() <= slips.size
+
+      proof agreeing_is_best(mine, heard, i, j)
       i += 1
       j += 1
     }
 
+    proof steps_from(mine, heard, i, j)
+    proof front_near(fronts[left], mine, heard, left - 1, limit, i, j)
     kind = fronts[left].first_slip_from(mine, heard, i, j)
+    prove happened(
+      Slip { kind, my_at: i, heard_at: j },
+      mine,
+      heard,
+      i + kind.my_words,
+      j + kind.heard_words,
+    )
+    prove fewest(mine, heard, i + kind.my_words, j + kind.heard_words) == left - 1
     slips.push(Slip { kind, my_at: i, heard_at: j })
     i += kind.my_words
     j += kind.heard_words
   }
 
+  proof the_rest_agrees(slips, mine, heard, i, j)
   slips
 }
 
@@ -135,4 +211,52 @@ fn agree(mine: [Symbol], heard: [Symbol?], i: Int, j: Int) -> Bool {
 
 fn are_swapped(mine: [Symbol], heard: [Symbol?], i: Int, j: Int) -> Bool {
   agree(mine, heard, i, j + 1) and agree(mine, heard, i + 1, j)
+}
+
+// The claims are written in these terms.
+
+// These slips, in this order, are all that differs between the two codes.
+pub spec fn explains(slips: [Slip], mine: [Symbol], heard: [Symbol?]) -> Bool {
+  explains_up_to(slips, mine, heard, mine.size, heard.size)
+}
+
+// The same, for the first i of my words and the first j heard words. Either those end with words
+// that agree, or they end with the last slip.
+spec fn explains_up_to(slips: [Slip], mine: [Symbol], heard: [Symbol?], i: Int, j: Int) -> Bool {
+  decreases (slips.size, i)
+
+  if is_heard_as(mine, heard, i - 1, j - 1) and explains_up_to(slips, mine, heard, i - 1, j - 1) {
+    return true
+  }
+
+  last = slips.last() else return i == 0 and j == 0
+  happened(last, mine, heard, i, j)
+    and explains_up_to(slips[..slips.size - 1], mine, heard, last.my_at, last.heard_at)
+}
+
+// The words from the slip's positions up to these ends are just what its kind says.
+spec fn happened(
+  slip: Slip,
+  mine: [Symbol],
+  heard: [Symbol?],
+  my_end: Int,
+  heard_end: Int,
+) -> Bool {
+  (i, j) = (slip.my_at, slip.heard_at)
+  my_end <= mine.size and heard_end <= heard.size and match slip.kind {
+    :swapped => my_end == i + 2
+      and heard_end == j + 2
+      and is_heard_as(mine, heard, i, j + 1)
+      and is_heard_as(mine, heard, i + 1, j)
+    :missing => my_end == i + 1 and heard_end == j
+    :extra | :repeated => my_end == i
+      and heard_end == j + 1
+      and (slip.kind is :repeated) == (j > 0 and heard[j] is some(word) and heard[j - 1] == word)
+    :wrong => my_end == i + 1 and heard_end == j + 1 and heard[j] is some(word) and word != mine[i]
+    :unclear => my_end == i + 1 and heard_end == j + 1 and heard[j] is none
+  }
+}
+
+pub spec fn is_heard_as(mine: [Symbol], heard: [Symbol?], i: Int, j: Int) -> Bool {
+  0 <= i < mine.size and 0 <= j < heard.size and heard[j] is some(word) and word == mine[i]
 }
