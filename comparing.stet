@@ -58,20 +58,52 @@ pub fn Codebook.compare_words(
   max_edits: Size = default_max_edits,
   max_slips: Size = default_max_slips,
 ) -> Comparison {
+  spec code = frame.seal(@seed, bytes)
+
+  // Neither of these depends on my bytes.
+  spec symbols = @hear(words, max_edits).0
+  spec mended = @hear(words, max_edits).1
+
+  claim (result is :exact_match | :mended_match(_)) == @reads_as(words, code, max_edits)
+  claim (result is :another_code(_))
+    == (@bytes_spelled_by(symbols) is some(other) and other != bytes)
+  claim (result is :unfinished(_, _))
+    == (words.size < code.size and @reads_as(words, code[..words.size], max_edits))
+
+  claim match result {
+    :exact_match => mended.is_empty()
+    :mended_match(told) => told == mended and told.size > 0
+    :another_code(told) => told == mended
+    :unfinished(count, told) => told == mended and count == words.size
+    :slips(listed, told) => told == mended
+      and 1 <= listed.size <= max_slips
+      and slips.explains(listed, code, symbols)
+      and slips.needs_at_least(listed.size, code, symbols)
+    :too_different => slips.needs_at_least(max_slips + 1, code, symbols)
+  }
+
+  mine = frame.seal(@seed, bytes)
   (heard, mendings) = @hear(words, max_edits)
+  proof hearing_is_reading(self, words, heard, code, max_edits)
+  proof if words.size < code.size {
+    hearing_is_reading(self, words, heard, code[..words.size], max_edits)
+  }
+
   if @bytes_spelled_by(heard) is some(spelled) {
     if spelled != bytes { return :another_code(mendings) }
     return if mendings.is_empty() { :exact_match } else { :mended_match(mendings) }
   }
 
-  mine = frame.seal(@seed, bytes)
   if slips.is_unfinished(mine, heard) { return :unfinished(heard.size, mendings) }
   found = slips.between(mine, heard, max_slips) else return :too_different
+  proof slips.no_slips_means_the_same(mine, heard)
   :slips(found, mendings)
 }
 
 // This is like `recognize`, but goes on past a word that's unknown or ambiguous, which is none.
 fn Codebook.hear(self, words: [Str], max_edits: Size) -> (List<Symbol?>, List<Mending>) {
+  claim @hears_as(words, result.0, max_edits) and @reports_heard(words, result.0, result.1)
+
   var heard = List<Symbol?>(), mendings = List<Mending>()
   for at, typed in words {
     match lookup.find(@entries, letters_of(typed), max_edits) {
@@ -89,7 +121,53 @@ fn Codebook.hear(self, words: [Str], max_edits: Size) -> (List<Symbol?>, List<Me
 
 // The bytes that the reader would return, or none if it would refuse the words.
 fn Codebook.bytes_spelled_by(self, heard: [Symbol?]) -> List<u8>? {
+  claim if result is some(bytes) {
+    any code: List<Symbol> {
+      slips.are_same(code, heard) and frame.is_code(code, @seed, bytes)
+    }
+  }
+
+  claim every code: List<Symbol> {
+    every bytes: List<u8> {
+      if slips.are_same(code, heard) and frame.is_code(code, @seed, bytes) { result == bytes }
+    }
+  }
+
   var symbols = List<Symbol>()
   for symbol in heard { symbols.push(try symbol) }
+  prove slips.are_same(symbols, heard)
   frame.open(@seed, symbols) catch _ { return none }
+}
+
+// The claims above are written in these terms.
+
+// Each word is heard as the one that it means to the reader, and as none if it means none.
+internal spec fn Codebook.hears_as(self, words: [Str], heard: [Symbol?], max_edits: Size) -> Bool {
+  words.size == heard.size and every at, typed in words {
+    if heard[at] is some(symbol) {
+      lookup.means(@entries, letters_of(typed), 2 * symbol.place + symbol.side, max_edits)
+    } else {
+      every index in 0..@entries.size {
+        not lookup.means(@entries, letters_of(typed), index, max_edits)
+      }
+    }
+  }
+}
+
+// There's a mending for each heard word that needs one and for no other, once and in order.
+spec fn Codebook.reports_heard(self, words: [Str], heard: [Symbol?], mendings: [Mending]) -> Bool {
+  words.size == heard.size
+    and (every mending in mendings {
+      mending.at < words.size
+        and mending.typed == words[mending.at]
+        and heard[mending.at] is some(symbol)
+        and mending.word == @word_for(symbol).spelling
+        and @needs_mending(words[mending.at], symbol)
+    })
+    and (every n in 1..mendings.size { mendings[n - 1].at < mendings[n].at })
+    and every at, typed in words {
+      if heard[at] is some(symbol) and @needs_mending(typed, symbol) {
+        any mending in mendings { mending.at == at }
+      }
+    }
 }

@@ -213,7 +213,49 @@ pub fn one_word_cannot_change_the_bytes(
   read == bytes
 }
 
-// The same laws for numbered words, and two that go further.
+// A comparison agrees with the reader, however many slips are allowed.
+
+pub proof fn a_match_is_what_the_reader_returns(
+  book: Codebook,
+  bytes: List<u8>,
+  words: [Str],
+  max_edits: Size,
+  max_slips: Size,
+) {
+  spec answer = book.compare_words(bytes, words, max_edits, max_slips)
+
+  claim if book.decode_words(words, max_edits) returns reading {
+    if spoken.bytes_of(reading) == bytes {
+      answer is :exact_match | :mended_match(_)
+    } else {
+      answer is :another_code(_)
+    }
+  }
+
+  claim if book.decode_words(words, max_edits) fails _ {
+    answer is :unfinished(_, _) | :slips(_, _) | :too_different
+  }
+
+  spoken.heard_bytes_are_the_readers(book, words, max_edits)
+}
+
+pub proof fn a_text_is_compared_as_it_is_read(
+  book: Codebook,
+  bytes: List<u8>,
+  text: Str,
+  max_edits: Size,
+  max_slips: Size,
+) {
+  spec answer = book.compare(bytes, text, max_edits, max_slips)
+
+  claim answer == book.compare_words(bytes, gaps.split(text), max_edits, max_slips)
+  claim (answer is :exact_match | :mended_match(_))
+    == (book.decode(text, max_edits) returns reading and spoken.bytes_of(reading) == bytes)
+
+  a_match_is_what_the_reader_returns(book, bytes, gaps.split(text), max_edits, max_slips)
+}
+
+// The reader's laws for numbered words, and two that go further.
 
 pub proof fn bytes_come_back(seed: u8, bytes: [u8]) { claim open(seed, seal(seed, bytes)) == bytes }
 

@@ -52,11 +52,12 @@ pub fn is_unfinished(mine: [Symbol], heard: [Symbol?]) -> Bool {
 
 // Returns the fewest slips in order, or none if there are more than `max_slips`.
 pub fn between(mine: [Symbol], heard: [Symbol?], max_slips: Size) -> List<Slip>? {
-  claim if result is some(found) { found.size <= max_slips and explains(found, mine, heard) }
-  claim every other: List<Slip> {
-    if other.size <= max_slips and explains(other, mine, heard) {
-      result is some(found) and found.size <= other.size
-    }
+  claim if result is some(found) {
+    found.size <= max_slips
+      and explains(found, mine, heard)
+      and needs_at_least(found.size, mine, heard)
+  } else {
+    needs_at_least(max_slips + 1, mine, heard)
   }
 
   proof no_fewer_will_do(mine, heard)
@@ -220,8 +221,25 @@ pub spec fn explains(slips: [Slip], mine: [Symbol], heard: [Symbol?]) -> Bool {
   explains_up_to(slips, mine, heard, mine.size, heard.size)
 }
 
-// The same, for the first i of my words and the first j heard words. Either those end with words
-// that agree, or they end with the last slip.
+// No shorter list of slips explains what was heard.
+pub spec fn needs_at_least(count: Int, mine: [Symbol], heard: [Symbol?]) -> Bool {
+  every slips: List<Slip> {
+    if explains(slips, mine, heard) { slips.size >= count }
+  }
+}
+
+pub spec fn are_same(mine: [Symbol], heard: [Symbol?]) -> Bool {
+  mine.size == heard.size and every at, symbol in mine { heard[at] == symbol }
+}
+
+pub proof fn no_slips_means_the_same(mine: [Symbol], heard: [Symbol?]) {
+  claim if explains([], mine, heard) { are_same(mine, heard) }
+
+  if explains([], mine, heard) { all_agree_up_to(mine, heard, mine.size, heard.size) }
+}
+
+// Whether they explain the first i of my words and the first j heard words. Either those end with
+// words that agree, or they end with the last slip.
 spec fn explains_up_to(slips: [Slip], mine: [Symbol], heard: [Symbol?], i: Int, j: Int) -> Bool {
   decreases (slips.size, i)
 
@@ -257,6 +275,6 @@ spec fn happened(
   }
 }
 
-pub spec fn is_heard_as(mine: [Symbol], heard: [Symbol?], i: Int, j: Int) -> Bool {
+spec fn is_heard_as(mine: [Symbol], heard: [Symbol?], i: Int, j: Int) -> Bool {
   0 <= i < mine.size and 0 <= j < heard.size and heard[j] is some(word) and word == mine[i]
 }

@@ -10,7 +10,7 @@ import ./problem
 import ./selection { Word, letters_of }
 import ./slips
 
-part comparing
+part comparing, proofs/hearing
 
 pub type Problem = problem.Problem
 pub type Separation = selection.Separation

@@ -129,6 +129,14 @@ proof fn the_rest_agrees(slips: [Slip], mine: [Symbol], heard: [Symbol?], i: Int
   if i < mine.size { the_rest_agrees(slips, mine, heard, i + 1, j + 1) }
 }
 
+proof fn all_agree_up_to(mine: [Symbol], heard: [Symbol?], i: Int, j: Int) {
+  require explains_up_to([], mine, heard, i, j)
+  decreases i
+  claim i == j and every at in 0..i { is_heard_as(mine, heard, at, at) }
+
+  if i > 0 { all_agree_up_to(mine, heard, i - 1, j - 1) }
+}
+
 // At this shift, `count` slips are enough for just the places from `start` on.
 spec fn is_start(mine: [Symbol], heard: [Symbol?], shift: Int, count: Int, start: Int) -> Bool {
   every i in 0..mine.size + 1 {

@@ -1,0 +1,32 @@
+// Why a comparison hears just the codes that the reader reads.
+part of spoken
+
+proof fn hearing_is_reading(
+  book: Codebook,
+  words: [Str],
+  heard: [Symbol?],
+  code: [Symbol],
+  max_edits: Size,
+) {
+  require book.hears_as(words, heard, max_edits)
+
+  claim book.reads_as(words, code, max_edits) == slips.are_same(code, heard)
+}
+
+internal proof fn heard_bytes_are_the_readers(book: Codebook, words: [Str], max_edits: Size) {
+  spec heard = book.hear(words, max_edits).0
+
+  claim if book.decode_words(words, max_edits) returns reading {
+    book.bytes_spelled_by(heard) is some(bytes) and bytes == bytes_of(reading)
+  }
+
+  claim if book.decode_words(words, max_edits) fails _ { book.bytes_spelled_by(heard) is none }
+
+  if book.hear(words, max_edits) returns _ {
+    prove every code: List<Symbol> {
+      book.reads_as(words, code, max_edits) == slips.are_same(code, heard)
+    } by {
+      hearing_is_reading(book, words, heard, code, max_edits)
+    }
+  }
+}
