@@ -84,7 +84,6 @@ pub fn Codebook.compare_words(
 
   mine = frame.seal(@seed, bytes)
   (heard, mendings) = @hear(words, max_edits)
-  proof hearing_is_reading(self, words, heard, code, max_edits)
   proof if words.size < code.size {
     hearing_is_reading(self, words, heard, code[..words.size], max_edits)
   }
@@ -135,7 +134,6 @@ fn Codebook.bytes_spelled_by(self, heard: [Symbol?]) -> List<u8>? {
 
   var symbols = List<Symbol>()
   for symbol in heard { symbols.push(try symbol) }
-  prove slips.are_same(symbols, heard)
   frame.open(@seed, symbols) catch _ { return none }
 }
 

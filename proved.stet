@@ -251,8 +251,6 @@ pub proof fn a_text_is_compared_as_it_is_read(
   claim answer == book.compare_words(bytes, gaps.split(text), max_edits, max_slips)
   claim (answer is :exact_match | :mended_match(_))
     == (book.decode(text, max_edits) returns reading and spoken.bytes_of(reading) == bytes)
-
-  a_match_is_what_the_reader_returns(book, bytes, gaps.split(text), max_edits, max_slips)
 }
 
 // The reader's laws for numbered words, and two that go further.

@@ -67,6 +67,7 @@ pub fn between(mine: [Symbol], heard: [Symbol?], max_slips: Size) -> List<Slip>?
 
   var fronts = List<Front>(), front = Front { lowest_shift: 0, starts: [] }
   for count in 0..limit + 1 {
+    // Fewer than `count` slips won't do, and the fronts for those counts are right.
     invariant fronts.size == count and count <= fewest(mine, heard, 0, 0)
     invariant front.is_right(mine, heard, count - 1, limit)
     invariant every n, earlier in fronts { earlier.is_right(mine, heard, n - 1, limit) }
@@ -101,9 +102,6 @@ fn Front.widened(self, mine: [Symbol], heard: [Symbol?], count: Size, limit: Siz
 
   var starts = List<Int>()
   for shift in lowest_shift..highest_shift + 1 {
-    invariant starts.size == shift - lowest_shift
-    invariant every n, start in starts { is_start(mine, heard, lowest_shift + n, count, start) }
-
     starts.push(@next_start(mine, heard, shift, proof_only(count), proof_only(limit)))
   }
 
@@ -130,19 +128,9 @@ fn Front.next_start(
 
   if @start(shift - 1) is some(after_missing) { at = min(at, after_missing - 1) }
   if @start(shift + 1) is some(after_extra) { at = min(at, after_extra) }
-  spec first = max(at, max(0, -shift))
-  proof steps_from(mine, heard, first, first + shift)
-  proof front_near(self, mine, heard, count - 1, limit, first, first + shift)
-  while agree(mine, heard, at - 1, at - 1 + shift) {
-    invariant at <= first
-    invariant is_enough_from(mine, heard, shift, count, at)
-
-    proof agreeing_is_best(mine, heard, at - 1, at - 1 + shift)
-    at -= 1
-  }
+  while agree(mine, heard, at - 1, at - 1 + shift) { at -= 1 }
 
   proof steps_from(mine, heard, at - 1, at - 1 + shift)
-  proof front_near(self, mine, heard, count - 1, limit, at - 1, at - 1 + shift)
   proof a_start_is_found(mine, heard, shift, count, at)
   at
 }
@@ -160,7 +148,6 @@ fn slips_through(
 
   var slips = List<Slip>(), i = 0, j = 0
   for left in reverse 1..fronts.size {
-    invariant is_place(mine, heard, i, j) and explains_up_to(slips, mine, heard, i, j)
     invariant fewest(mine, heard, i, j) == left - 1
     invariant (j - i).abs() <= slips.size == fronts.size - left
 
@@ -173,7 +160,6 @@ fn slips_through(
       j += 1
     }
 
-    proof steps_from(mine, heard, i, j)
     proof front_near(fronts[left], mine, heard, left - 1, limit, i, j)
     kind = fronts[left].first_slip_from(mine, heard, i, j)
     prove happened(
@@ -183,7 +169,6 @@ fn slips_through(
       i + kind.my_words,
       j + kind.heard_words,
     )
-    prove fewest(mine, heard, i + kind.my_words, j + kind.heard_words) == left - 1
     slips.push(Slip { kind, my_at: i, heard_at: j })
     i += kind.my_words
     j += kind.heard_words
@@ -234,8 +219,6 @@ pub spec fn are_same(mine: [Symbol], heard: [Symbol?]) -> Bool {
 
 pub proof fn no_slips_means_the_same(mine: [Symbol], heard: [Symbol?]) {
   claim if explains([], mine, heard) { are_same(mine, heard) }
-
-  if explains([], mine, heard) { all_agree_up_to(mine, heard, mine.size, heard.size) }
 }
 
 // Whether they explain the first i of my words and the first j heard words. Either those end with

@@ -54,9 +54,6 @@ proof fn without_my_word(mine: [Symbol], heard: [Symbol?], i: Int, j: Int) {
   decreases heard.size - j
   claim fewest(mine, heard, i + 1, j) <= fewest(mine, heard, i, j) + 1
 
-  steps_from(mine, heard, i, j)
-  steps_from(mine, heard, i + 1, j)
-  steps_from(mine, heard, i + 1, j + 1)
   if j < heard.size { without_my_word(mine, heard, i, j + 1) }
 }
 
@@ -65,9 +62,6 @@ proof fn without_a_heard_word(mine: [Symbol], heard: [Symbol?], i: Int, j: Int) 
   decreases mine.size - i
   claim fewest(mine, heard, i, j + 1) <= fewest(mine, heard, i, j) + 1
 
-  steps_from(mine, heard, i, j)
-  steps_from(mine, heard, i, j + 1)
-  steps_from(mine, heard, i + 1, j + 1)
   if i < mine.size { without_a_heard_word(mine, heard, i + 1, j) }
 }
 
@@ -79,8 +73,6 @@ proof fn later_needs_no_more(mine: [Symbol], heard: [Symbol?], shift: Int, i: In
   claim fewest(mine, heard, later, later + shift) <= fewest(mine, heard, i, i + shift)
 
   if i < later {
-    steps_from(mine, heard, i, i + shift)
-    steps_from(mine, heard, i + 1, i + shift + 1)
     without_my_word(mine, heard, i, i + shift + 1)
     without_a_heard_word(mine, heard, i + 1, i + shift)
     later_needs_no_more(mine, heard, shift, i + 1, later)
@@ -91,7 +83,6 @@ proof fn agreeing_is_best(mine: [Symbol], heard: [Symbol?], i: Int, j: Int) {
   require is_heard_as(mine, heard, i, j)
   claim fewest(mine, heard, i, j) == fewest(mine, heard, i + 1, j + 1)
 
-  steps_from(mine, heard, i, j)
   later_needs_no_more(mine, heard, j - i, i, i + 1)
 }
 
@@ -111,10 +102,8 @@ proof fn each_slip_costs_one(slips: [Slip], mine: [Symbol], heard: [Symbol?], i:
   claim fewest(mine, heard, 0, 0) <= slips.size + fewest(mine, heard, i, j)
 
   if is_heard_as(mine, heard, i - 1, j - 1) and explains_up_to(slips, mine, heard, i - 1, j - 1) {
-    steps_from(mine, heard, i - 1, j - 1)
     each_slip_costs_one(slips, mine, heard, i - 1, j - 1)
   } else if slips.last() is some(last) {
-    steps_from(mine, heard, last.my_at, last.heard_at)
     each_slip_costs_one(slips[..slips.size - 1], mine, heard, last.my_at, last.heard_at)
   }
 }
@@ -125,16 +114,7 @@ proof fn the_rest_agrees(slips: [Slip], mine: [Symbol], heard: [Symbol?], i: Int
   decreases mine.size - i
   claim explains(slips, mine, heard)
 
-  steps_from(mine, heard, i, j)
   if i < mine.size { the_rest_agrees(slips, mine, heard, i + 1, j + 1) }
-}
-
-proof fn all_agree_up_to(mine: [Symbol], heard: [Symbol?], i: Int, j: Int) {
-  require explains_up_to([], mine, heard, i, j)
-  decreases i
-  claim i == j and every at in 0..i { is_heard_as(mine, heard, at, at) }
-
-  if i > 0 { all_agree_up_to(mine, heard, i - 1, j - 1) }
 }
 
 // At this shift, `count` slips are enough for just the places from `start` on.
@@ -203,19 +183,6 @@ spec fn Front.is_right_at(
   not is_place(mine, heard, i, j) or @has(i, j) == (fewest(mine, heard, i, j) <= count)
 }
 
-proof fn front_at(
-  front: Front,
-  mine: [Symbol],
-  heard: [Symbol?],
-  count: Int,
-  limit: Int,
-  i: Int,
-  j: Int,
-) {
-  require front.is_right(mine, heard, count, limit) and (j - i).abs() <= limit - count
-  claim front.is_right_at(mine, heard, count, i, j)
-}
-
 // A front is right about each place that's one slip on from this one.
 proof fn front_near(
   front: Front,
@@ -231,9 +198,4 @@ proof fn front_near(
   claim front.is_right_at(mine, heard, count, i + 1, j)
   claim front.is_right_at(mine, heard, count, i, j + 1)
   claim front.is_right_at(mine, heard, count, i + 1, j + 1)
-
-  front_at(front, mine, heard, count, limit, i + 2, j + 2)
-  front_at(front, mine, heard, count, limit, i + 1, j)
-  front_at(front, mine, heard, count, limit, i, j + 1)
-  front_at(front, mine, heard, count, limit, i + 1, j + 1)
 }

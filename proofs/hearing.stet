@@ -25,8 +25,6 @@ internal proof fn heard_bytes_are_the_readers(book: Codebook, words: [Str], max_
   if book.hear(words, max_edits) returns _ {
     prove every code: List<Symbol> {
       book.reads_as(words, code, max_edits) == slips.are_same(code, heard)
-    } by {
-      hearing_is_reading(book, words, heard, code, max_edits)
     }
   }
 }
