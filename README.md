@@ -1,7 +1,8 @@
 # spoken
 Spells bytes as words that are easy to tell apart, for people who compare a code aloud. You supply
 the vocabulary. The reader accepts abbreviations, mends small misspellings, and notices a word
-that's dropped, repeated or swapped.
+that's dropped, repeated or swapped. If you already hold the bytes, a comparison says where the
+words that you hear differ from yours.
 
     c0 ff ee 42   ⇄   second zigzag vector enigma network
 
@@ -36,6 +37,7 @@ demo/main.stet is a longer program, which also handles the refusals.
 | `Codebook(vocabulary, separation)` | Builds the two lists, or fails with `TooFewWords`. `separation` is optional. |
 | `encode(bytes)`, `encode_words(bytes)` | Returns a word for each byte and a check word, as a text or as a list. |
 | `decode(text, max_edits)`, `decode_words(words, max_edits)` | Returns `:exact(bytes)` or `:mended(bytes, mendings)`, or fails with a `Problem`. `max_edits` is 2 if it's left out, and 0 turns mending off. |
+| `compare(bytes, text, max_edits, max_slips)`, `compare_words(bytes, words, max_edits, max_slips)` | Returns a `Comparison` of what was heard with the code for your bytes. `max_edits` is as for `decode`. `max_slips` is 3 if it's left out, and may be 0. |
 | `completions(typed)` | Returns the words of both lists that start that way. |
 | `lists()`, `words()` | Returns the two lists, or all their words as one. |
 
@@ -53,6 +55,56 @@ Pasted text can hold invisible characters, such as a direction mark or a soft hy
 `completions` ignore all that Unicode calls default ignorable, so even a zero width space is no gap.
 In a text, they alone make no word and take no position. In a list, an entry with nothing else is an
 empty word, and is unknown.
+
+## Comparing a code with your own
+In pairing, you hold the bytes and the other person reads out their words.
+
+```stet
+answer = book.compare([0xc0, 0xff, 0xee, 0x42], "second walnut vector network enigma")
+match answer {
+  :exact_match => Console.print("paired")
+  :mended_match(mendings) => {
+    for mending in mendings { Console.print("read {mending.typed} as {mending.word}") }
+    Console.print("paired")
+  }
+  // Only for whoever holds the code.
+  else => Console.print("{answer}")  // heard word 2 is wrong; heard words 4 and 5 are swapped
+}
+```
+
+**Positions show which words were right, so they mustn't reach someone who might be guessing a
+secret.** Nor must `:unfinished`, which lets them guess a word at a time, even with no slips
+allowed. Tell them only whether it matched. A comparison doesn't take constant time.
+
+Each heard word is read on its own, just as the reader would read it, with no help from your code.
+The answer is the first of these that fits.
+
+| Comparison | What it means |
+|-|-|
+| `:exact_match`, `:mended_match(mendings)` | The words are your code. |
+| `:another_code(mendings)` | The reader accepts them, with other bytes. No slips are told, so that nobody is coached into a match. |
+| `:unfinished(count, mendings)` | The `count` words, perhaps none, are the start of your code. |
+| `:slips(slips, mendings)` | These are the fewest slips that turn your code into what was heard, in order. |
+| `:too_different` | That would take more than `max_slips`. |
+
+A `Slip` has a `kind`, and comes after `my_at` of your words and `heard_at` heard words. A mending's
+position is among the heard words. The check word counts like any other, and no word is part of two
+slips.
+
+| SlipKind | What it means |
+|-|-|
+| `:swapped` | Two neighbors came in the opposite order. |
+| `:missing` | A word of yours wasn't heard. |
+| `:extra` | A heard word has no place in yours. |
+| `:repeated` | An extra word is read as the same listed word as the heard word before it. |
+| `:wrong` | Another listed word came in place of yours. |
+| `:unclear` | An unknown or ambiguous word came in place of yours, even if it could be yours. |
+
+With several slips, those that are told may not be those that were made: a shorter list may explain
+the same words, or another that's as short. Ties are settled from the start, by the first of these
+that still leads to the fewest: the words agree, swapped, missing, extra, wrong.
+
+Answers and slips print as messages for people, which count from 1 and quote no words.
 
 ## The vocabulary
 A codebook takes 514 words. No two begin with the same three letters, any two are at least three
@@ -92,12 +144,12 @@ These are proved for every codebook and byte string. proved.stet has the laws ab
 
 **Spelling and reading**
 - The bytes come back exactly, with their length, both from a text and from a list of words.
-- They also come back if each word is either cut no shorter than its opening, or has a few slips:
+- They also come back if each word is either cut no shorter than its opening, or has a few edits:
   fewer than half of `min_distance`, and no more than `max_edits`. By default, that's three letters
-  or one slip.
+  or one edit.
 - No word in the lists holds a gap. Words that are joined with a gap, such as a space, a hyphen, a
   comma or a period, are read just as their list is. So these rules hold for such a text too,
-  unless a slip puts a gap inside a word, or a word has nothing visible. In a text, "enig,a" is two
+  unless an edit puts a gap inside a word, or a word has nothing visible. In a text, "enig,a" is two
   words.
 
 **Mistakes,** in any code that would have been accepted, even with abbreviations and misspellings
@@ -117,6 +169,17 @@ These are proved for every codebook and byte string. proved.stet has the laws ab
   closest one. An ambiguous word's list has just the words that it starts, or that tie for closest.
 - Completions are just the words that start with what was typed.
 - However large `max_edits` is, the reader counts no more edits than the longest word has letters.
+
+**Comparing,** for a text or a list of words
+- It's a match exactly when the reader, given the same words and edits, returns your bytes, and
+  another code exactly when it returns others. It's unfinished exactly when the words are read as
+  the start of your code, but not all of it.
+- The slips that are told are all that differs, in order, and each is what its kind says. No shorter
+  list would do, and there are from 1 to `max_slips` of them. It's too different only if more are
+  needed.
+- Every answer but `:too_different` has each mending, once and in order, and `:exact_match` means
+  that there were none. The mendings don't depend on your bytes, and by its type an answer has no
+  other words.
 
 **The lists**
 - Their words are all trimmed entries of the vocabulary, and have at least `opening_size` and
@@ -141,7 +204,14 @@ These are only tested:
 - what `lists()` and `words()` return, and that words are offered in Unicode's order (é after z)
 - that a very long word is refused promptly
 - which problem is reported when there are several, and the messages
+- which of several equally short lists of slips is told, and that three slips is the default
+- that a comparison's messages quote no words, and that long codes are compared promptly
 - that a code from other lists is refused, which fails about one time in 256
 
 Building a codebook takes about 0.1 s, and reading takes about a microsecond for each word that
 needs no mending, and 0.1 ms for each one that does.
+
+Comparing a million words with three slips takes about as long as reading them, however many slips
+are allowed. A comparison goes on past unknown words, and each costs as much as a mending. If both
+codes are long, memory grows with the square of the slips that are found or allowed, whichever is
+fewer: 10,000 take about 0.6 s and 600 MB. So keep `max_slips` small for long codes from strangers.
