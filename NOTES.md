@@ -1,7 +1,19 @@
 # Notes
 
 ## Open questions about the spec
-There are none.
+Reading two pieces as one word clashes with rules 1 to 3 in two places. Both keep those rules.
+
+1. **Should "sun set" be read as "sunset"?** It isn't, since both pieces are words on their own:
+   sunset and settler, cut short. A code with "sun set" for "sunset" is, letter for letter, another
+   code that has lost a word. Likewise "box car" is boxcar and caramel in codes that are read today,
+   and "pom pom" is pompom repeated. A piece that would be mended counts too, so "tea pot" (teapot,
+   pivot) is joined only if fewer than two edits are allowed. About twenty of the demo's compounds
+   stay apart like this. To join them, rules 1 to 3 would have to give way for abbreviations and
+   misspellings, or the lists would have to change.
+2. **Should "micro be fore" at the end of a code be "microbe fore"?** It's refused, since it's also
+   "micro before", and a word that was dropped between those two could go unnoticed. This only
+   happens where the text reads as other words each way, and the third piece is one of the last two
+   words or could join a fourth. Otherwise a piece joins the one before it, as the ticket says.
 
 ## Rules that must always hold
 1. I get back exactly the bytes that I spelled, and as many of them, even none or all zeros.
@@ -20,6 +32,8 @@ There are none.
    list would. I'm told none for words that the reader accepts as another code.
 10. No answer of a comparison spells out my code. Only mendings hold words, and each comes from what
     was heard alone.
+11. A word that's read from two pieces is exactly what they spell together.
+12. The reader and the comparison find the same words in a text.
 
 ## Other rules that a user would notice
 - The check word comes from the *same* list as the word before it. If it took the next turn, a code
@@ -29,6 +43,11 @@ There are none.
   the word's letters.
 - Words may be separated by whitespace, hyphens, commas or periods, of any script. Outside ASCII, so
   may dashes and most other punctuation, but not brackets or quotation marks.
+- In a text, two neighboring pieces that spell a listed word in full are read as that word, unless
+  the questions above say otherwise. It's no mending, needs no edits, and counts as one word in every
+  position and count. Three pieces are never joined, and nor are the entries of a list.
+- Whether pieces are joined depends on the pieces around them and the edits allowed, and never on the
+  alternation, the check word or the code that I hold.
 - A mending quotes the word as it was typed, with any invisible characters.
 - Case doesn't count, but accents do: a missing accent is one edit. Case follows Unicode's default
   rules, so Turkish I typed for ı, or İ for i, is an edit too.
