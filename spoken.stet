@@ -10,7 +10,7 @@ import ./problem
 import ./selection { Word, letters_of }
 import ./slips
 
-part comparing, proofs/hearing
+part comparing, joining, proofs/hearing
 
 pub type Problem = problem.Problem
 pub type Separation = selection.Separation
@@ -48,6 +48,8 @@ pub type Codebook {
   internal readonly entries: List<Word>,
   // This depends on the words, so that a code from other lists is unlikely to pass the check.
   internal readonly seed: u8,
+  // Each word's index, by its letters. Every two pieces of a text are looked up here.
+  indexes: Map<List<Char>, Size>,
 } where entries.size == word_count
   // A word that's typed in full can't be the start of another.
   claim every index, word in @entries {
@@ -81,7 +83,9 @@ pub fn Codebook.new(vocabulary: [Str], separation: Separation = Separation {}) -
 
   var hash: u32 = 0
   for word in entries { hash = word.hash(hash) }
-  Codebook { entries, seed: u8.wrap(hash) }
+  var indexes = Map<List<Char>, Size>()
+  for index, word in entries { indexes[word.letters] = index }
+  Codebook { entries, seed: u8.wrap(hash), indexes }
 }
 
 // Returns the words of both lists, in order. As a vocabulary, with the same separation, they make
@@ -115,13 +119,15 @@ pub fn Codebook.encode_words(self, bytes: [u8]) -> List<Text> {
 // Reads a code whose words have whitespace, hyphens, commas or periods between them, in any script.
 // A word may be cut short, as long as no other word starts the same way. One that's misspelled by
 // up to `max_edits` edits is mended, if a single word is closest and most of it was typed right.
-// Invisible characters are ignored, wherever they stand.
+// Invisible characters are ignored, wherever they stand. Two pieces that spell a word in full, such
+// as "zig zag", are read as that word, unless they could also be other words.
 pub fn Codebook.decode(self, text: Str, max_edits: Size = default_max_edits) -> Reading
     fails Problem {
-  @decode_words(gaps.split(text), max_edits)
+  @decode_words(@words_in(text, max_edits), max_edits)
 }
 
-// Reads a code that's already split into words. One with nothing to see in it is unknown.
+// Reads a code that's already split into words, so none are joined. One with nothing to see in it
+// is unknown.
 pub fn Codebook.decode_words(self, words: [Str], max_edits: Size = default_max_edits) -> Reading
     fails Problem {
   claim if succeeds { @is_fair_reading(words, max_edits, result) }

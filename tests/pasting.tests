@@ -1,6 +1,6 @@
 // Text that's copied from a message or a page can hold characters that nobody sees.
-import spoken { Codebook, Mending, Problem, Reading, Separation }
-import ./helpers { ShortCode, english, invisibles }
+import spoken { Codebook, Mending, Reading, Separation }
+import ./helpers { ShortCode, english, invisibles, outcome, plain_words }
 
 const coffee: List<u8> = [0xc0, 0xff, 0xee, 0x42]
 
@@ -116,7 +116,8 @@ test "invisible characters change no reading, problem or completion" (
   typed = with_slips(english.encode(bytes), slips)
   pasted = with_invisibles(typed, strays)
   (typed_list, pasted_list) = (typed.split(' ').list(), pasted.split(' ').list())
-  pasted_words = pasted_list.filter(word => not word.chars.all(c => invisibles.has(c)))
+  pasted_pieces = pasted_list.filter(piece => not piece.chars.all(c => invisibles.has(c)))
+  pasted_words = plain_words(pasted_pieces, limit)
 
   expect outcome(() => english.decode(pasted, limit))
     == outcome(() => quoting(english.decode(typed, limit), pasted_words))
@@ -125,11 +126,4 @@ test "invisible characters change no reading, problem or completion" (
   for at, word in pasted_list {
     expect english.completions(word) == english.completions(typed_list[at])
   }
-}
-
-type Outcome = accepted(Reading) | refused(Problem)
-
-fn outcome(decode: fn() -> Reading fails Problem) -> Outcome {
-  reading = decode() catch problem { return :refused(problem) }
-  :accepted(reading)
 }
