@@ -32,22 +32,46 @@ pub fn outcome(decode: fn() -> Reading fails Problem) -> Outcome {
 // A slow model of how a text's pieces make words, for the English lists.
 pub fn plain_words(pieces: [Str], max_edits: Size) -> List<Text> {
   [first, second, ..] = pieces else return pieces.map(piece => "{piece}")
-  if spell_a_word(first, second)
-      and not (is_read_alone(first, max_edits) and is_read_alone(second, max_edits)) {
-    return ["{first}{second}"] + plain_words(pieces[2..], max_edits)
+  if not starts_with_pair(pieces, max_edits) {
+    return ["{first}"] + plain_words(pieces[1..], max_edits)
   }
 
-  ["{first}"] + plain_words(pieces[1..], max_edits)
+  rest = plain_words(pieces[2..], max_edits)
+  if is_risky_tie(pieces, max_edits) { return ["{first}", "{second}"] + rest }
+  ["{first}{second}"] + rest
 }
 
 const listed: Set<Text> = Set.of(english.words())
 
-fn spell_a_word(first: Str, second: Str) -> Bool {
-  visible = "{first}{second}".chars.filter(c => not invisibles.has(c))
-  listed.has(Text.from_chars(visible).lower_ascii())
+fn spelled(first: Str, second: Str) -> Text {
+  Text.from_chars("{first}{second}".chars.filter(c => not invisibles.has(c))).lower_ascii()
 }
 
-fn is_read_alone(piece: Str, max_edits: Size) -> Bool {
-  outcome(() => english.decode_words([piece], max_edits))
-    is not :refused(:unknown_word(_) | :ambiguous_word(_, _))
+fn starts_with_pair(pieces: [Str], max_edits: Size) -> Bool {
+  [first, second, ..] = pieces else return false
+  listed.has(spelled(first, second))
+    and [first, second].any(piece => read_alone(piece, max_edits) is none)
+}
+
+// The second open question in NOTES.md.
+fn is_risky_tie(pieces: [Str], max_edits: Size) -> Bool {
+  if not starts_with_pair(pieces[1..], max_edits) or read_alone(pieces[0], max_edits) is none {
+    return false
+  }
+
+  rest = pieces[3..]
+  if starts_with_pair(pieces[2..], max_edits) {
+    return read_alone(rest[0], max_edits) is not none or starts_with_pair(rest, max_edits)
+  }
+
+  third = read_alone(pieces[2], max_edits) else return false
+  third != spelled(pieces[1], pieces[2]) and plain_words(rest, max_edits).size <= 1
+}
+
+fn read_alone(piece: Str, max_edits: Size) -> Text? {
+  if english.completions(piece) is [word] { return word }
+  match english.compare_words([], [piece], max_edits) {
+    :mended_match([mending]) | :slips(_, [mending]) => mending.word
+    else => none
+  }
 }

@@ -1,0 +1,81 @@
+// A piece that could join either neighbor mustn't hide a word that's dropped, repeated or swapped.
+import random
+import spoken { Codebook, Separation }
+import ./helpers { english, outcome, plain_words }
+
+test "a dropped word is placed, though the last word then reads as another" {
+  expect english.decode("ability mermaid micro lounge be fore") is :exact(_)
+  expect english.decode("ability mermaid microbe fore") is :exact(_)
+  expect english.decode("ability mermaid micro be fore") fails :ambiguous_word(3, _)
+}
+
+fn is_read_as(text: Str, words: Str) -> Bool {
+  list = words.words().list()
+  english.compare([], text, max_slips: 9) == english.compare_words([], list, max_slips: 9)
+    and outcome(() => english.decode(text)) == outcome(() => english.decode_words(list))
+    and plain_words(text.words().list(), 2) == list.map(word => "{word}")
+}
+
+test "where no mistake could be hidden, the piece joins the one before it" {
+  expect is_read_as("micro be fore zigzag vector", "microbe fore zigzag vector")
+  expect is_read_as("zigza g eneral", "zigzag eneral")     // Either way, that's general.
+  expect is_read_as("gumdr op era ser", "gumdrop eraser")  // The other way, "ser" is no word.
+}
+
+test "elsewhere it joins neither" {
+  expect is_read_as("micro be fore zigzag", "micro be fore zigzag")
+  expect is_read_as("micro be fore zig zag", "micro be fore zigzag")
+  expect is_read_as("guit ar cade t ackle sec vec", "guit ar cadet ackle sec vec")
+}
+
+test "nor does it if the two readings have different counts of words" {
+  book = Codebook(english.words()[1..] + ["bebo"], Separation { min_distance: 1 })
+
+  // It's microbe and boxcar, or else microbe, bebo and a misspelled boxcar.
+  expect book.decode("micro be bo xcar zigzag vector enigma") fails :ambiguous_word(1, _)
+}
+
+// In these lists, many neighboring pieces happen to spell a word.
+fn crowded_book(edit rng: random.Rng) -> Codebook {
+  vocabulary =
+    List.filled_by(3000, _ => List.filled_by(4, _ => 'a' + u8(rng.below(9))).utf8_lossy())
+  Codebook(vocabulary, Separation { min_distance: 1 })
+}
+
+fn typed_somehow(word: Str, edit rng: random.Rng) -> Text {
+  at = rng.below(4)
+  if at == 0 { word[..3] } else { "{word[..at]} {word[at..]}" }
+}
+
+// With other words before them, words that only fail the check could pass it.
+fn could_pass(book: Codebook, words: [Text]) -> Bool {
+  outcome(() => book.decode(words.join(" "), 0)) is :accepted(_) | :refused(:wrong_check_word)
+}
+
+test "however the words are split or cut, a mistake isn't left for the check word to catch" {
+  set_time_limit(120s)
+  var rng = random.new(1), accepted = 0
+  book = crowded_book(edit rng)
+  for _ in 0..10_000 {
+    bytes = List.filled_by(5, _ => u8(rng.below(256)))
+    words = book.encode_words(bytes).map(word => typed_somehow(word, edit rng))
+    if outcome(() => book.decode(words.join(" "), 0)) != :accepted(:exact(bytes)) { continue }
+    accepted += 1
+    for at in 0..words.size {
+      expect not could_pass(book, words[..at] + words[at + 1..])
+      expect not could_pass(book, words[..=at] + words[at..])
+      if at == 0 { continue }
+      var swapped = copy words
+      swapped.swap(at - 1, at)
+      if at < bytes.size {
+        expect not could_pass(book, swapped)
+      } else if could_pass(book, swapped) {
+        // The last two are from one list, so the check word does catch this, if they're read right.
+        expect book.compare(bytes, swapped.join(" "), 0, 1) is :slips([slip], [])
+          and slip.kind == :swapped
+      }
+    }
+  }
+
+  expect accepted > 5000
+}
