@@ -58,11 +58,13 @@ fn could_hide_a_mistake(pairs: [Pair?], at: Size) -> Bool {
 
 // For each piece, the pair that it makes with the next.
 fn Codebook.pairs_in(self, pieces: [Str], max_edits: Size) -> List<Pair?> {
+  // "zag" takes a slow search, and a long code has it many times. Only parts of words get in here.
+  var known = Map<List<Char>, Size?>()
   var pairs = List<Pair?>()
   for at in 0..pieces.size {
     if @spelled_at(pieces, at) is some(word) {
-      first = @meaning_of(pieces[at], max_edits)
-      second = @meaning_of(pieces[at + 1], max_edits)
+      first = @recall(pieces[at], max_edits, edit known)
+      second = @recall(pieces[at + 1], max_edits, edit known)
       pairs.push(Pair { word, first, second })
     } else {
       pairs.push(none)
@@ -78,9 +80,14 @@ fn Codebook.spelled_at(self, pieces: [Str], at: Size) -> Size? {
   @indexes.get(letters_of(pieces[at] + pieces[at + 1]))
 }
 
-// The word that the reader would take a piece for.
-fn Codebook.meaning_of(self, piece: Str, max_edits: Size) -> Size? {
-  match lookup.find(@entries, letters_of(piece), max_edits) {
+fn Codebook.recall(self, piece: Str, max_edits: Size, edit known: Map<List<Char>, Size?>) -> Size? {
+  letters = letters_of(piece)
+  known.get_or_insert_by(letters, () => @meaning_of(letters, max_edits))
+}
+
+// The word that the reader would take these letters for.
+fn Codebook.meaning_of(self, letters: [Char], max_edits: Size) -> Size? {
+  match lookup.find(@entries, letters, max_edits) {
     :start_of(index) | :closest(index) => index
     :several(_) | :nothing => none
   }
