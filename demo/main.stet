@@ -38,6 +38,7 @@ fn main() {
 
   read_back(book, code)
   read_back(book, "SEC-ZIG-VEC-ENI-NET")
+  read_back(book, "second zig zag vector enigma net-work")
   read_back(book, "secnod zigzag vector enigma network")
   read_back(book, "second zigzag vectex enigma network")
   read_back(book, "second zigzag enigma network")
@@ -50,6 +51,7 @@ fn main() {
   compare(book, bytes, "secnod zig vec eni net")
   compare(book, bytes, "second zigzag vector enrich nibble")
   compare(book, bytes, "second zigzag")
+  compare(book, bytes, "second zig zag walnut enigma net work")
   compare(book, bytes, "second walnut vector network enigma")
   compare(book, bytes, "apple banana cactus dragon eagle")
 }

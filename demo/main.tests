@@ -10,6 +10,8 @@ test "the demo reads what it can, and says why it refuses the rest" {
       c0ffee42
     > SEC-ZIG-VEC-ENI-NET
       c0ffee42
+    > second zig zag vector enigma net-work
+      c0ffee42
     > secnod zigzag vector enigma network
       read secnod as second
       c0ffee42
@@ -31,6 +33,8 @@ test "the demo reads what it can, and says why it refuses the rest" {
       that is another code
     Heard: second zigzag
       the code is unfinished after 2 words
+    Heard: second zig zag walnut enigma net work
+      heard word 3 is wrong
     Heard: second walnut vector network enigma
       heard word 2 is wrong; heard words 4 and 5 are swapped
     Heard: apple banana cactus dragon eagle
