@@ -59,6 +59,8 @@ pub type Codebook {
   // Nor can it be split in two when a text is read.
   claim every word in @entries { gaps.is_one_word(word.spelling) }
 
+  claim are_indexes_of(@indexes, @entries)
+
 Codebook is Equal
 
 // Builds the lists from a vocabulary, whose order, repeats and case make no difference. Entries
@@ -83,9 +85,20 @@ pub fn Codebook.new(vocabulary: [Str], separation: Separation = Separation {}) -
 
   var hash: u32 = 0
   for word in entries { hash = word.hash(hash) }
+  Codebook { indexes: indexes_of(entries), entries, seed: u8.wrap(hash) }
+}
+
+fn indexes_of(words: [Word]) -> Map<List<Char>, Size> {
+  claim are_indexes_of(result, words)
+
   var indexes = Map<List<Char>, Size>()
-  for index, word in entries { indexes[word.letters] = index }
-  Codebook { entries, seed: u8.wrap(hash), indexes }
+  for index, word in words {
+    invariant are_indexes_of(indexes, words[..index])
+
+    indexes[word.letters] = index
+  }
+
+  indexes
 }
 
 // Returns the words of both lists, in order. As a vocabulary, with the same separation, they make
@@ -209,6 +222,11 @@ fn Codebook.spellings_at(self, indexes: [Size]) -> List<Text> {
 }
 
 // The claims above are written in these terms.
+
+spec fn are_indexes_of(indexes: Map<List<Char>, Size>, words: [Word]) -> Bool {
+  (every word in words { indexes.has(word.letters) })
+    and every letters, index in indexes { index < words.size and words[index].letters == letters }
+}
 
 // Whether these are the symbols' words, in full.
 internal spec fn Codebook.spells(self, words: [Str], symbols: [Symbol]) -> Bool {
