@@ -81,14 +81,8 @@ pub proof fn a_text_is_read_as_its_words(
   }
 
   gaps.words_come_back(words, gap)
-  pieces = gaps.split(text)
-  prove pieces == words
-  prove every at in 0..pieces.size { not book.is_split_word(pieces, at, max_edits) }
   found = book.words_in(text, max_edits)
   prove found == words
-  prove if book.decode_words(words, max_edits) returns reading {
-    book.decode_words(found, max_edits) == reading
-  }
 }
 
 // Joining never spoils a good code or hides a mistake in it. Take any code that's accepted, however

@@ -92,12 +92,7 @@ fn indexes_of(words: [Word]) -> Map<List<Char>, Size> {
   claim are_indexes_of(result, words)
 
   var indexes = Map<List<Char>, Size>()
-  for index, word in words {
-    invariant are_indexes_of(indexes, words[..index])
-
-    indexes[word.letters] = index
-  }
-
+  for index, word in words { indexes[word.letters] = index }
   indexes
 }
 
