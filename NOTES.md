@@ -7,13 +7,15 @@ Reading two pieces as one word clashes with rules 1 to 3 in two places. Both kee
    sunset and settler, cut short. A code with "sun set" for "sunset" is, letter for letter, another
    code that has lost a word. Likewise "box car" is boxcar and caramel in codes that are read today,
    and "pom pom" is pompom repeated. A piece that would be mended counts too, so "tea pot" (teapot,
-   pivot) is joined only if fewer than two edits are allowed. About twenty of the demo's compounds
+   pivot) is joined only if fewer than two edits are allowed. Some two dozen of the demo's compounds
    stay apart like this. To join them, rules 1 to 3 would have to give way for abbreviations and
    misspellings, or the lists would have to change.
 2. **Should "micro be fore" at the end of a code be "microbe fore"?** It's refused, since it's also
    "micro before", and a word that was dropped between those two could go unnoticed. This only
    happens where the text reads as other words each way, and the third piece is one of the last two
-   words or could join a fourth. Otherwise a piece joins the one before it, as the ticket says.
+   words or could join a fourth. Otherwise a piece joins the one before it, as the ticket says. A
+   word that was dropped there is still noticed, but its position can be told one late, since the
+   same text is also a code that lost a word after "fore".
 
 ## Rules that must always hold
 1. I get back exactly the bytes that I spelled, and as many of them, even none or all zeros.

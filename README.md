@@ -1,8 +1,8 @@
 # spoken
 Spells bytes as words that are easy to tell apart, for people who compare a code aloud. You supply
-the vocabulary. The reader accepts abbreviations, mends small misspellings, and notices a word
-that's dropped, repeated or swapped. If you already hold the bytes, a comparison says where the
-words that you hear differ from yours.
+the vocabulary. The reader accepts abbreviations and words that are typed as two, mends small
+misspellings, and notices a word that's dropped, repeated or swapped. If you already hold the bytes,
+a comparison says where the words that you hear differ from yours.
 
     c0 ff ee 42   ⇄   second zigzag vector enigma network
 
@@ -56,6 +56,26 @@ Pasted text can hold invisible characters, such as a direction mark or a soft hy
 In a text, they alone make no word and take no position. In a list, an entry with nothing else is an
 empty word, and is unknown.
 
+## A word that's typed as two
+In a text, two neighboring pieces that spell a listed word in full are read as that word, whatever
+gap is between them.
+
+```stet
+book.decode("second zig zag vector enigma net-work")  // :exact([0xc0, 0xff, 0xee, 0x42])
+```
+
+That's no mending, so it works with `max_edits` 0, and the word counts once in every position and
+count. Three pieces aren't joined, nor are two that make an abbreviation or a misspelling, nor the
+entries of a list. A piece that could join either neighbor joins the one before it.
+
+There are two exceptions, since joining could hide a word that's dropped, repeated or swapped.
+- **Pieces that are both words on their own stay two words.** "sun set" is sunset and settler, cut
+  short, and "pom pom" is a repeat. So a code with "sun set" for sunset is refused. A piece that
+  would be mended counts as a word: "tea pot" is teapot and pivot, unless `max_edits` is under 2.
+- **A piece that gives other words with each neighbor may join neither,** and is then ambiguous.
+  "micro be fore" is microbe and forest, or microbe and before. That only happens at the end of a
+  code, or if the pieces after it could be grouped in two ways too.
+
 ## Comparing a code with your own
 In pairing, you hold the bytes and the other person reads out their words.
 
@@ -76,7 +96,7 @@ match answer {
 secret.** Nor must `:unfinished`, which lets them guess a word at a time, even with no slips
 allowed. Tell them only whether it matched. A comparison doesn't take constant time.
 
-Each heard word is read on its own, just as the reader would read it, with no help from your code.
+The heard words are found and read just as the reader would, with no help from your code.
 The answer is the first of these that fits.
 
 | Comparison | What it means |
@@ -149,10 +169,20 @@ These are proved for every codebook and byte string. proved.stet has the laws ab
   or one edit.
 - No word in the lists holds a gap. Words that are joined with a gap, such as a space, a hyphen, a
   comma or a period, are read just as their list is. So these rules hold for such a text too,
-  unless an edit puts a gap inside a word, or a word has nothing visible. In a text, "enig,a" is two
-  words.
+  unless an edit puts a gap inside a word, a word has nothing visible, or two neighbors spell a
+  listed word and aren't both words themselves. In a text, "enig,a" is two words.
 
-**Mistakes,** in any code that would have been accepted, even with abbreviations and misspellings
+**Words that are typed as two**
+- A text's words are its pieces, in order, with none lost. Each is a piece as it was typed, or the
+  listed word that two pieces spell exactly.
+- Two pieces that spell a listed word, and aren't both words themselves, are joined if neither could
+  join another piece. What happens if one could is only tested.
+- The words of a list that the reader accepts are never joined in a text, even if some are dropped,
+  repeated or swapped.
+- The reader and the comparison find the same words in a text, whatever bytes you hold.
+
+**Mistakes,** in any code that would have been accepted, even with abbreviations and misspellings.
+These proofs don't cover a text in which a word is typed as two.
 - Dropping a word, adding or repeating one, or swapping two neighbors is refused, and that includes
   the check word.
 - A dropped word's position is reported. If it was one of the last two, the problem is
@@ -202,14 +232,17 @@ These are only tested:
 - that enough words are found, and the same ones whatever the vocabulary's order, repeats and case
 - that the lists and the check word stay the same from one version to the next
 - what `lists()` and `words()` return, and that words are offered in Unicode's order (é after z)
-- that a very long word is refused promptly
+- that a dropped, repeated or swapped word is noticed in a text whose words are typed as two, and
+  which neighbor a piece joins. With such a piece just after a dropped word, the position that's
+  told can be one word late.
+- that a very long word is refused promptly, and a long code of split words is read promptly
 - which problem is reported when there are several, and the messages
 - which of several equally short lists of slips is told, and that three slips is the default
 - that a comparison's messages quote no words, and that long codes are compared promptly
 - that a code from other lists is refused, which fails about one time in 256
 
 Building a codebook takes about 0.1 s, and reading takes about a microsecond for each word that
-needs no mending, and 0.1 ms for each one that does.
+needs no mending, even if it's typed as two, and 0.1 ms for each one that does.
 
 Comparing a million words with three slips takes about as long as reading them, however many slips
 are allowed. A comparison goes on past unknown words, and each costs as much as a mending. If both
