@@ -45,11 +45,8 @@ Reading two pieces as one word clashes with rules 1 to 3 in two places. Both kee
   the word's letters.
 - Words may be separated by whitespace, hyphens, commas or periods, of any script. Outside ASCII, so
   may dashes and most other punctuation, but not brackets or quotation marks.
-- In a text, two neighboring pieces that spell a listed word in full are read as that word, unless
-  the questions above say otherwise. It's no mending, needs no edits, and counts as one word in every
-  position and count. Three pieces are never joined, and nor are the entries of a list.
-- Whether pieces are joined depends on the pieces around them and the edits allowed, and never on the
-  alternation, the check word or the code that I hold.
+- Whether pieces are joined depends on the pieces around them and the edits allowed, and never on
+  the alternation, the check word or the code that I hold.
 - A mending quotes the word as it was typed, with any invisible characters.
 - Case doesn't count, but accents do: a missing accent is one edit. Case follows Unicode's default
   rules, so Turkish I typed for ı, or İ for i, is an edit too.

@@ -242,7 +242,8 @@ These are only tested:
 - that a code from other lists is refused, which fails about one time in 256
 
 Building a codebook takes about 0.1 s, and reading takes about a microsecond for each word that
-needs no mending, even if it's typed as two, and 0.1 ms for each one that does.
+needs no mending, and 0.1 ms for each one that does. A word that's typed as two costs as much as a
+mending the first time that it comes up in a text, and about a microsecond after that.
 
 Comparing a million words with three slips takes about as long as reading them, however many slips
 are allowed. A comparison goes on past unknown words, and each costs as much as a mending. If both
