@@ -70,8 +70,9 @@ entries of a list. A piece that could join either neighbor joins the one before 
 
 There are two exceptions, since joining could hide a word that's dropped, repeated or swapped.
 - **Pieces that are both words on their own stay two words.** "sun set" is sunset and settler, cut
-  short, and "pom pom" is a repeat. So a code with "sun set" for sunset is refused. A piece that
-  would be mended counts as a word: "tea pot" is teapot and pivot, unless `max_edits` is under 2.
+  short, and "pom pom" is a repeat. A piece that would be mended counts as a word: "tea pot" is
+  teapot and pivot, unless `max_edits` is under 2. A code with one word split like this is refused.
+  With two, or with one and a dropped word, it can be read as other bytes (see REVIEWS.md).
 - **A piece that gives other words with each neighbor may join neither,** and is then ambiguous.
   "micro be fore" is microbe and forest, or microbe and before. That only happens at the end of a
   code, or if the pieces after it could be grouped in two ways too.
@@ -167,27 +168,30 @@ These are proved for every codebook and byte string. proved.stet has the laws ab
 - They also come back if each word is either cut no shorter than its opening, or has a few edits:
   fewer than half of `min_distance`, and no more than `max_edits`. By default, that's three letters
   or one edit.
-- No word in the lists holds a gap. Words that are joined with a gap, such as a space, a hyphen, a
-  comma or a period, are read just as their list is. So these rules hold for such a text too,
-  unless an edit puts a gap inside a word, a word has nothing visible, or two neighbors spell a
-  listed word and aren't both words themselves. In a text, "enig,a" is two words.
+- No listed word holds a gap, such as a space, a hyphen, a comma or a period.
+- A text is cut into pieces at its gaps, so "enig,a" is two. Unless two pieces are joined, as below,
+  the text is read just as the list of its pieces is.
 
 **Words that are typed as two**
 - A text's words are its pieces, in order, with none lost. Each is a piece as it was typed, or the
   listed word that two pieces spell exactly.
-- Two pieces that spell a listed word, and aren't both words themselves, are joined if neither could
-  join another piece. What happens if one could is only tested.
-- The words of a list that the reader accepts are never joined in a text, even if some are dropped,
-  repeated or swapped.
+- Two pieces that spell a listed word are joined, unless both are words on their own. If a piece
+  could join either neighbor, what happens is only tested.
+- If the reader accepts a list of words, none of them are joined when they're typed as a text, even
+  if some are dropped, repeated or swapped.
 - The reader and the comparison find the same words in a text, whatever bytes you hold.
 
 **Mistakes,** in any code that would have been accepted, even with abbreviations and misspellings.
-These proofs don't cover a text in which a word is typed as two.
 - Dropping a word, adding or repeating one, or swapping two neighbors is refused, and that includes
   the check word.
 - A dropped word's position is reported. If it was one of the last two, the problem is
   `:no_check_word`.
 - Whatever word is typed in place of one of them, the code is refused or gives the same bytes.
+
+Neither these three rules nor the return of the bytes is proved for a text in which a word is typed
+as two, and there they can fail. "atrium dungeon cowboy", typed as "atrium cow boy", gives other
+bytes with no warning. Near a piece that could join either neighbor, a dropped word can be reported
+at the wrong position, or as an ambiguous or unknown word. REVIEWS.md has the cases.
 
 **Abbreviations and mendings**
 - Each word that's accepted is read as the one that the returned bytes have in that place. What was
@@ -198,7 +202,8 @@ These proofs don't cover a text in which a word is typed as two.
 - A word is called unknown only if it's empty, or starts no word and is no small misspelling of a
   closest one. An ambiguous word's list has just the words that it starts, or that tie for closest.
 - Completions are just the words that start with what was typed.
-- However large `max_edits` is, the reader counts no more edits than the longest word has letters.
+- However large `max_edits` is, `decode_words` counts no more edits than the longest listed word has
+  letters.
 
 **Comparing,** for a text or a list of words
 - It's a match exactly when the reader, given the same words and edits, returns your bytes, and
@@ -232,9 +237,8 @@ These are only tested:
 - that enough words are found, and the same ones whatever the vocabulary's order, repeats and case
 - that the lists and the check word stay the same from one version to the next
 - what `lists()` and `words()` return, and that words are offered in Unicode's order (é after z)
-- that a dropped, repeated or swapped word is noticed in a text whose words are typed as two, and
-  which neighbor a piece joins. With such a piece just after a dropped word, the position that's
-  told can be one word late.
+- that if a text with words typed as two is read right, then dropping, repeating or swapping one of
+  its words is noticed
 - that a very long word is refused promptly, and a long code of split words is read promptly
 - which problem is reported when there are several, and the messages
 - which of several equally short lists of slips is told, and that three slips is the default
