@@ -56,3 +56,59 @@ All through a caller that isn't committed, with models of my own for the code an
   decomposed. Empty text, odd gaps, quotation marks, a code pasted twice, and limits of 0 and 2^56.
 - A million words, whole, split or all zeros, a word of 10 MB, 900,000 combining marks, and a
   vocabulary of 300,000 entries. Each took about a second or less.
+
+## 2027-01-07, at e519862
+The review above looked at split words, so this one looked at building the lists, real vocabularies
+in other languages, other separations, and the check word. The code hasn't changed since then.
+
+### Bugs, worst first
+Both are small, and neither gives wrong bytes.
+
+1. **The message for too few words gives advice that's backward.**
+   - Input: `Codebook` with the first 648 words of the demo's vocabulary.
+   - It failed with "found 513 of the 514 well separated words that are needed: add to the
+     vocabulary, or lower opening_size or min_distance". Lowered to 2, `opening_size` finds 113
+     words, and at 1 it finds 12. Both give the same advice again, though 1 is the least allowed.
+   - Right answer: advice that can help. *Raising* `opening_size` to 4 builds this codebook. Lowering
+     it only helps where entries are shorter than the opening, as with two-letter Chinese words.
+   - Likewise 1,314 other English words give 475 by default, 166 at 2, and all 514 at 4. The demo's
+     whole vocabulary is refused at 2, with 215 found, and the caller is told to go lower.
+2. **A word that's typed right and cut short is reported as mended, or refused,** if it's cut between
+   two marks on one letter.
+   - Input: take the demo's `book.words()` with the Burmese စသဖြင့် (U+1005 101E 1016 103C 1004 103A
+     1037) in place of "zombie", so that it's the code for no bytes. Decode its first six characters.
+   - Right answer: `:exact`, as for its first five and for all seven. Rule 4 in NOTES.md says that a
+     word typed right and cut short is never reported as mended, and README.md that any script will
+     do. Its exception is for half-typed Korean syllables alone.
+   - It returned `:mended`, and `:unknown_word(0)` with `max_edits` 0. `completions` offers the word
+     after five characters, and nothing after six.
+   - Lists from real Burmese words had 34 starts that don't offer their word, and Arabic ones had
+     four, such as توقّ for توقَّع. Some are unknown at the default limits too, as ကြည် is for ကြည့်ရှုပါ.
+
+### Gaps for the owner to decide
+README.md or NOTES.md gives the rule behind each of these, so they aren't counted as bugs.
+- **With other lists, "one time in 256" is per pair of vocabularies, and not per code.** Of 556 added
+  words that changed the demo's lists, three left the check as it was. If one side adds "literal",
+  47% of the other's four-byte codes are accepted and the rest are refused, so a trial pairing can
+  work though the lists differ. With those three, every accepted code that I tried had the right bytes.
+- **One ordinary word can be a whole code.** `decode("combine")` is `:mended` with no bytes, since
+  it's two edits from "zombie". A caller that expects some length has to test it.
+- **"Any script will do" hardly holds for Tibetan.** Its syllables have a dot (U+0F0B) between them,
+  so every word of more than one, such as བོད་སྐད, is passed over. 5,747 Dzongkha entries gave 39 words.
+
+### What else I tried, with no bug found
+All through a caller that isn't committed, which added the package as README.md says.
+- README.md's examples of reading and comparing print what it says.
+- Real vocabularies in 32 languages, shuffled, doubled, in either case, decomposed, and saved by
+  `words()`. Only Turkish ı changed the lists. In each, 1,000 codes agreed with a model of my own,
+  and came back in capitals, decomposed and cut short, again but for ı.
+- 15,158 letters that have a case or a decomposition, each typed in five forms. Only ı differed.
+- Eleven kinds of mistake that the proofs leave out, such as two words dropped or repeated, a swap
+  of words two apart, and a code that's reversed or lacks its start, in codes of 3, 4 and 8 bytes.
+  None passed more than about one time in 256.
+- Seven vocabularies at five separations, four of them made so that words overlap a lot. Codes with
+  split and shortened words that were read right were refused after every drop, repeat and swap
+  (1.9 million texts). One Chinese code gained two bytes, which is bug 1 of the review above.
+- Building from 480,000 real entries takes 0.3 s by default, and 11 s with a `min_distance` of 25.
+  A million Russian, Greek, Hindi or Korean words are read in about a second, and a million zeros
+  with 5,000 slips are compared in 2.3 s.
