@@ -1,4 +1,5 @@
-import spoken { Codebook, Problem, Reading }
+import random
+import spoken { Codebook, Problem, Reading, Separation }
 import unicode
 
 const vocabulary: Str = embed "../demo/vocabulary.txt"
@@ -6,6 +7,12 @@ const vocabulary: Str = embed "../demo/vocabulary.txt"
 pub fn english_words() -> List<Str> { vocabulary.words().list() }
 
 pub const english: Codebook = Codebook(english_words()) catch e { panic("{e}") }
+
+// In these lists, many neighboring pieces happen to spell a word.
+pub fn crowded_book(edit rng: random.Rng) -> Codebook {
+  entries = List.filled_by(3000, _ => List.filled_by(4, _ => 'a' + u8(rng.below(9))).utf8_lossy())
+  Codebook(entries, Separation { min_distance: 1 })
+}
 
 // For tests that read the whole code again for each of its words.
 pub type ShortCode = List<u8> where it.size <= 20

@@ -1,7 +1,7 @@
 // A piece that could join either neighbor mustn't hide a word that's dropped, repeated or swapped.
 import random
 import spoken { Codebook, Separation }
-import ./helpers { english, outcome, plain_words }
+import ./helpers { crowded_book, english, outcome, plain_words }
 
 test "a dropped word is placed, though the last word then reads as another" {
   expect english.decode("ability mermaid micro lounge be fore") is :exact(_)
@@ -33,13 +33,6 @@ test "nor does it if the two readings have different counts of words" {
 
   // It's microbe and boxcar, or else microbe, bebo and a misspelled boxcar.
   expect book.decode("micro be bo xcar zigzag vector enigma") fails :ambiguous_word(1, _)
-}
-
-// In these lists, many neighboring pieces happen to spell a word.
-fn crowded_book(edit rng: random.Rng) -> Codebook {
-  vocabulary =
-    List.filled_by(3000, _ => List.filled_by(4, _ => 'a' + u8(rng.below(9))).utf8_lossy())
-  Codebook(vocabulary, Separation { min_distance: 1 })
 }
 
 fn typed_somehow(word: Str, edit rng: random.Rng) -> Text {
