@@ -1,26 +1,16 @@
 # Notes
 
 ## Open questions about the spec
-Reading two pieces as one word clashes with rules 1 to 3 in two places. Both keep those rules.
-
-1. **Should "sun set" be read as "sunset"?** It isn't, since both pieces are words on their own:
-   sunset and settler, cut short. A code with "sun set" for "sunset" is, letter for letter, another
-   code that has lost a word. Likewise "box car" is boxcar and caramel in codes that are read today,
-   and "pom pom" is pompom repeated. A piece that would be mended counts too, so "tea pot" (teapot,
-   pivot) is joined only if fewer than two edits are allowed. Some two dozen of the demo's compounds
-   stay apart like this. To join them, rules 1 to 3 would have to give way for abbreviations and
-   misspellings, or the lists would have to change.
-2. **Should "micro be fore" at the end of a code be "microbe fore"?** It's refused, since it's also
-   "micro before", and a word that was dropped between those two could go unnoticed. This only
-   happens where the text reads as other words each way, and the third piece is one of the last two
-   words or could join a fourth. Otherwise a piece joins the one before it, as the ticket says. A
-   word that was dropped there is still noticed, but its position can be told one late, since the
-   same text is also a code that lost a word after "fore".
+1. **What if a word is split into two listed words?** "Two listed words typed in full are always two
+   words" then clashes with rules 13 and 14: the text can be, letter for letter, another code typed
+   whole. It's read as two words, which keeps rule 1. This takes a listed word that begins with a
+   combining mark or the end of a Korean syllable, and only changing the lists would rule it out.
 
 ## Rules that must always hold
 1. I get back exactly the bytes that I spelled, and as many of them, even none or all zeros.
 2. If I drop a word, repeat a word or swap two neighbors, I'm told. That includes the check word.
-3. If a word goes missing, I'm told where.
+3. If a word goes missing, I'm told where, unless a word is in doubt, as it is if the pieces around
+   the missing one spell a listed word. Then I'm told of the doubt.
 4. My misspelling is mended only when a single word is closest, and never without my being told.
    A word that I typed right, in full or cut short, is never reported as mended.
 5. No two words in the lists start alike or are spelled nearly alike, and all are from my vocabulary.
@@ -36,6 +26,9 @@ Reading two pieces as one word clashes with rules 1 to 3 in two places. Both kee
     was heard alone.
 11. A word that's read from two pieces is exactly what they spell together.
 12. The reader and the comparison find the same words in a text.
+13. If I type each word right, whether whole, in two pieces or cut to a start that no other word has,
+    I get my bytes or a refusal, and never other bytes. Typed whole, I always get them.
+14. If I also drop a word, repeat one or swap two neighbors, the text is refused.
 
 ## Other rules that a user would notice
 - The check word comes from the *same* list as the word before it. If it took the next turn, a code
@@ -45,8 +38,6 @@ Reading two pieces as one word clashes with rules 1 to 3 in two places. Both kee
   the word's letters.
 - Words may be separated by whitespace, hyphens, commas or periods, of any script. Outside ASCII, so
   may dashes and most other punctuation, but not brackets or quotation marks.
-- Whether pieces are joined depends on the pieces around them and the edits allowed, and never on
-  the alternation, the check word or the code that I hold.
 - A mending quotes the word as it was typed, with any invisible characters.
 - Case doesn't count, but accents do: a missing accent is one edit. Case follows Unicode's default
   rules, so Turkish I typed for ı, or İ for i, is an edit too.
@@ -56,8 +47,7 @@ Reading two pieces as one word clashes with rules 1 to 3 in two places. Both kee
 - Mending searches both lists, and neither the alternation nor the check word breaks a tie.
 - If a misspelling is small for any of the closest words, they're all offered as ambiguous. If it's
   small for none, the word is unknown, even where it would be small for a longer word that's farther.
-- An unknown or ambiguous word is reported before a break in the alternation. Only the first problem
-  is reported, without the mendings that came before it.
+- Only the first problem is reported, without the mendings that came before it.
 - No bytes are spelled as one word, the last of the second list. No words at all are refused.
 - A vocabulary's entries are trimmed of whitespace and byte order marks (U+FEFF), in any mix. Those
   that then have an invisible character, anything else but letters and their marks, or fewer letters

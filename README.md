@@ -45,11 +45,13 @@ demo/main.stet is a longer program, which also handles the refusals.
 |-|-|
 | `:unknown_word(at)` | That word is like none in the lists. |
 | `:ambiguous_word(at, words)` | It starts several words, or is equally close to them. |
+| `:word_in_doubt(at)` | The text can't say where that word ends. See below. |
 | `:broken_alternation(at)` | A word is missing, repeated, swapped or misheard there. |
 | `:no_check_word` | One of the last two words is missing or misheard, or the code was cut short. |
 | `:wrong_check_word` | A word is wrong or out of place, or the code is from other lists. |
 
-Positions count from 0. A Problem prints as a message for people, which counts from 1.
+The first word that's unknown, ambiguous or in doubt is reported, before any break in the
+alternation. Positions count from 0. A Problem prints as a message for people, which counts from 1.
 
 Pasted text can hold invisible characters, such as a direction mark or a soft hyphen. The reader and
 `completions` ignore all that Unicode calls default ignorable, so even a zero width space is no gap.
@@ -65,17 +67,24 @@ book.decode("second zig zag vector enigma net-work")  // :exact([0xc0, 0xff, 0xe
 ```
 
 That's no mending, so it works with `max_edits` 0, and the word counts once in every position and
-count. Three pieces aren't joined, nor are two that make an abbreviation or a misspelling, nor the
-entries of a list. A piece that could join either neighbor joins the one before it.
+count. Pieces that only make an abbreviation or a misspelling aren't joined, nor is a word in three.
 
-There are two exceptions, since joining could hide a word that's dropped, repeated or swapped.
-- **Pieces that are both words on their own stay two words.** "sun set" is sunset and settler, cut
-  short, and "pom pom" is a repeat. A piece that would be mended counts as a word: "tea pot" is
-  teapot and pivot, unless `max_edits` is under 2. A code with one word split like this is refused.
-  With two, or with one and a dropped word, it can be read as other bytes (see REVIEWS.md).
-- **A piece that gives other words with each neighbor may join neither,** and is then ambiguous.
-  "micro be fore" is microbe and forest, or microbe and before. That only happens at the end of a
-  code, or if the pieces after it could be grouped in two ways too.
+Some texts can't say where their words end. Take each longest run of two or more pieces in which
+every two neighbors spell a listed word, though two listed words typed in full are always two words.
+- **A run of two is read as its word, unless both pieces are read as words on their own.** Then it's
+  *in doubt*: "sun set" is also sunset and settler, cut short. A piece that would be mended counts,
+  so "tea pot" (teapot and pivot) is in doubt unless `max_edits` is under 2.
+- **Any longer run is in doubt,** such as "micro be fore".
+
+A run in doubt counts as one word, and is refused with `:word_in_doubt`. The alternation, the check
+word and the code that you hold never settle it. Typing the words there in full does. A list's
+entries are never joined or in doubt.
+
+This has two costs.
+- With the demo's vocabulary, about one eight-byte code in 500 is refused as a text if every word is
+  cut to three letters, as boxcar and caramel are in "box car".
+- If the pieces around a dropped word spell a listed word, you're told of that doubt in place of
+  the break.
 
 ## Comparing a code with your own
 In pairing, you hold the bytes and the other person reads out their words.
@@ -97,8 +106,8 @@ match answer {
 secret.** Nor must `:unfinished`, which lets them guess a word at a time, even with no slips
 allowed. Tell them only whether it matched. A comparison doesn't take constant time.
 
-The heard words are found and read just as the reader would, with no help from your code.
-The answer is the first of these that fits.
+The heard words are found and read just as the reader would, with no help from your code. A run in
+doubt is like an unknown word, and has no mending. The answer is the first of these that fits.
 
 | Comparison | What it means |
 |-|-|
@@ -119,7 +128,7 @@ slips.
 | `:extra` | A heard word has no place in yours. |
 | `:repeated` | An extra word is read as the same listed word as the heard word before it. |
 | `:wrong` | Another listed word came in place of yours. |
-| `:unclear` | An unknown or ambiguous word came in place of yours, even if it could be yours. |
+| `:unclear` | A word that's unknown, ambiguous or in doubt came in place of yours, even if it could be yours. |
 
 With several slips, those that are told may not be those that were made: a shorter list may explain
 the same words, or another that's as short. Ties are settled from the start, by the first of these

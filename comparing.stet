@@ -36,7 +36,8 @@ fn mending_note(mendings: [Mending]) -> Text {
 }
 
 // Compares a text with the code for `bytes`. The words are found and read just as `decode` would,
-// with no help from `bytes`, and up to `max_slips` slips are told.
+// with no help from `bytes`, and up to `max_slips` slips are told. A word that's in doubt counts as
+// an unknown one.
 //
 // The positions of slips, and `:unfinished`, show which words were right. Don't let them reach
 // someone who might be guessing a secret.
@@ -47,7 +48,7 @@ pub fn Codebook.compare(
   max_edits: Size = default_max_edits,
   max_slips: Size = default_max_slips,
 ) -> Comparison {
-  @compare_words(bytes, @words_in(text, max_edits), max_edits, max_slips)
+  @compare_words(bytes, with_blanks(@words_in(text, max_edits)), max_edits, max_slips)
 }
 
 // The same, for a code that's already split into words.

@@ -21,7 +21,7 @@ pub fn read_text_unchanged(book: Codebook, bytes: [u8], max_edits: Size) -> spok
 
   text = book.encode(bytes)
   proof gaps.words_come_back(book.encode_words(bytes), " ")
-  prove every word in book.encode_words(bytes) { book.is_word(letters_of(word), max_edits) }
+  prove every word in book.encode_words(bytes) { book.is_listed(word) }
   book.decode(text, max_edits)
 }
 
@@ -59,7 +59,7 @@ pub proof fn abbreviations_and_slips_are_read(
 }
 
 // So each law about a list of words holds for a text too, with any gap between its words, unless
-// two of them make one word and aren't both words themselves.
+// two neighbors spell a listed word.
 pub proof fn a_text_is_read_as_its_words(
   book: Codebook,
   words: [Str],
@@ -69,7 +69,7 @@ pub proof fn a_text_is_read_as_its_words(
 ) {
   require gaps.is_all_gaps(gap) and every word in words { gaps.is_one_word(word) }
   require text == words.join(gap)
-  require every at in 0..words.size { not book.is_split_word(words, at, max_edits) }
+  require every at in 1..words.size { not book.are_linked(words[at - 1], words[at]) }
   require gaps.split(text) returns _ and book.words_in(text, max_edits) returns _
 
   claim if book.decode_words(words, max_edits) returns reading {
@@ -81,37 +81,8 @@ pub proof fn a_text_is_read_as_its_words(
   }
 
   gaps.words_come_back(words, gap)
-  found = book.words_in(text, max_edits)
+  found = spoken.with_blanks(book.words_in(text, max_edits))
   prove found == words
-}
-
-// Joining never spoils a good code or hides a mistake in it. Take any code that's accepted, however
-// it was cut short or misspelled, and drop, repeat or move any of its words: the text is still read
-// just as the list is.
-pub proof fn accepted_words_are_never_joined(
-  book: Codebook,
-  code: [Str],
-  words: [Str],
-  gap: Str,
-  text: Str,
-  max_edits: Size,
-) {
-  require book.decode_words(code, max_edits) returns _
-  require every word in words { code.has(word) and gaps.is_one_word(word) }
-  require gaps.is_all_gaps(gap) and text == words.join(gap)
-  require gaps.split(text) returns _ and book.words_in(text, max_edits) returns _
-
-  claim if book.decode_words(words, max_edits) returns reading {
-    book.decode(text, max_edits) == reading
-  }
-
-  claim if book.decode_words(words, max_edits) fails problem {
-    book.decode(text, max_edits) fails same and same == problem
-  }
-
-  prove every word in code { book.is_word(letters_of(word), max_edits) }
-
-  a_text_is_read_as_its_words(book, words, gap, text, max_edits)
 }
 
 pub fn read_with_drop(book: Codebook, bytes: [u8], at: Size, max_edits: Size) fails Problem {
@@ -284,7 +255,7 @@ pub proof fn a_text_is_compared_as_it_is_read(
   spec answer = book.compare(bytes, text, max_edits, max_slips)
 
   // Both find the same words, and my bytes have no part in that.
-  spec words = book.words_in(text, max_edits)
+  spec words = spoken.with_blanks(book.words_in(text, max_edits))
 
   claim answer == book.compare_words(bytes, words, max_edits, max_slips)
   claim if book.decode_words(words, max_edits) returns reading {
@@ -292,7 +263,8 @@ pub proof fn a_text_is_compared_as_it_is_read(
   }
 
   claim if book.decode_words(words, max_edits) fails problem {
-    book.decode(text, max_edits) fails same and same == problem
+    book.decode(text, max_edits) fails same
+      and (same == problem or (problem is :unknown_word(at) and same == :word_in_doubt(at)))
   }
 
   claim (answer is :exact_match | :mended_match(_))

@@ -1,5 +1,5 @@
 // Finds the fewest slips that turn my code into the words that were heard. A heard word is none if
-// it's unknown or ambiguous, and then it agrees with no word of mine.
+// it's unknown, ambiguous or in doubt, and then it agrees with no word of mine.
 //
 // A place is a count of my words and a count of heard words, and its shift is the second less the
 // first. The search goes back from the ends of both codes, and finds how far it can get at each
@@ -20,7 +20,7 @@ pub table Kind | my_words: Size | heard_words: Size {
   extra        | 0              | 1  // A heard word has no place in mine.
   repeated     | 0              | 1  // An extra word is the same listed word as the one before it.
   wrong        | 1              | 1  // Another listed word came in place of mine.
-  unclear      | 1              | 1  // An unknown or ambiguous word came in place of mine.
+  unclear      | 1              | 1  // The word in place of mine is unknown, ambiguous or in doubt.
 }
 
 // A slip that comes after `my_at` of my words, and after `heard_at` heard words.

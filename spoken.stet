@@ -128,10 +128,13 @@ pub fn Codebook.encode_words(self, bytes: [u8]) -> List<Text> {
 // A word may be cut short, as long as no other word starts the same way. One that's misspelled by
 // up to `max_edits` edits is mended, if a single word is closest and most of it was typed right.
 // Invisible characters are ignored, wherever they stand. Two pieces that spell a word in full, such
-// as "zig zag", are read as that word, unless they could also be other words.
+// as "zig zag", are read as that word, but are refused as in doubt if they could be other words.
 pub fn Codebook.decode(self, text: Str, max_edits: Size = default_max_edits) -> Reading
     fails Problem {
-  @decode_words(@words_in(text, max_edits), max_edits)
+  words = @words_in(text, max_edits)
+  @decode_words(with_blanks(words), max_edits) catch :unknown_word(at) {
+    fail if words[at] is none { :word_in_doubt(at) } else { :unknown_word(at) }
+  }
 }
 
 // Reads a code that's already split into words, so none are joined. One with nothing to see in it

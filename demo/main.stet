@@ -39,6 +39,7 @@ fn main() {
   read_back(book, code)
   read_back(book, "SEC-ZIG-VEC-ENI-NET")
   read_back(book, "second zig zag vector enigma net-work")
+  read_back(book, "second sun set vector enigma soldier")
   read_back(book, "secnod zigzag vector enigma network")
   read_back(book, "second zigzag vectex enigma network")
   read_back(book, "second zigzag enigma network")

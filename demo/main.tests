@@ -12,6 +12,8 @@ test "the demo reads what it can, and says why it refuses the rest" {
       c0ffee42
     > second zig zag vector enigma net-work
       c0ffee42
+    > second sun set vector enigma soldier
+      refused: it's unclear where word 2 ends: type the words there in full, with no gap inside them
     > secnod zigzag vector enigma network
       read secnod as second
       c0ffee42

@@ -36,49 +36,38 @@ pub fn outcome(decode: fn() -> Reading fails Problem) -> Outcome {
   :accepted(reading)
 }
 
-// A slow model of how a text's pieces make words, for the English lists.
+// A slow model of how a text's pieces make words, for the English lists. A run in doubt is given as
+// an empty word.
 pub fn plain_words(pieces: [Str], max_edits: Size) -> List<Text> {
-  [first, second, ..] = pieces else return pieces.map(piece => "{piece}")
-  if not starts_with_pair(pieces, max_edits) {
-    return ["{first}"] + plain_words(pieces[1..], max_edits)
+  if pieces.is_empty() { return [] }
+  var size = 1
+  while size < pieces.size and spell_a_word(pieces[size - 1], pieces[size]) { size += 1 }
+  run = pieces[..size]
+  is_in_doubt = size > 2 or (size == 2 and run.all(piece => is_read_alone(piece, max_edits)))
+  [if is_in_doubt { "" } else { run.join("") }] + plain_words(pieces[size..], max_edits)
+}
+
+// What the reader should make of a text that has these plain words.
+pub fn plain_outcome(words: [Text], max_edits: Size) -> Outcome {
+  read = outcome(() => english.decode_words(words, max_edits))
+  if read is :refused(:unknown_word(at)) and words[at].is_empty() {
+    return :refused(:word_in_doubt(at))
   }
 
-  rest = plain_words(pieces[2..], max_edits)
-  if is_risky_tie(pieces, max_edits) { return ["{first}", "{second}"] + rest }
-  ["{first}{second}"] + rest
+  read
 }
 
 const listed: Set<Text> = Set.of(english.words())
 
-fn spelled(first: Str, second: Str) -> Text {
-  Text.from_chars("{first}{second}".chars.filter(c => not invisibles.has(c))).lower_ascii()
+fn is_listed(text: Str) -> Bool {
+  listed.has(Text.from_chars(text.chars.filter(c => not invisibles.has(c))).lower_ascii())
 }
 
-fn starts_with_pair(pieces: [Str], max_edits: Size) -> Bool {
-  [first, second, ..] = pieces else return false
-  listed.has(spelled(first, second))
-    and [first, second].any(piece => read_alone(piece, max_edits) is none)
+fn spell_a_word(first: Str, second: Str) -> Bool {
+  is_listed(first + second) and not (is_listed(first) and is_listed(second))
 }
 
-// The second open question in NOTES.md.
-fn is_risky_tie(pieces: [Str], max_edits: Size) -> Bool {
-  if not starts_with_pair(pieces[1..], max_edits) or read_alone(pieces[0], max_edits) is none {
-    return false
-  }
-
-  rest = pieces[3..]
-  if starts_with_pair(pieces[2..], max_edits) {
-    return read_alone(rest[0], max_edits) is not none or starts_with_pair(rest, max_edits)
-  }
-
-  third = read_alone(pieces[2], max_edits) else return false
-  third != spelled(pieces[1], pieces[2]) and plain_words(rest, max_edits).size <= 1
-}
-
-fn read_alone(piece: Str, max_edits: Size) -> Text? {
-  if english.completions(piece) is [word] { return word }
-  match english.compare_words([], [piece], max_edits) {
-    :mended_match([mending]) | :slips(_, [mending]) => mending.word
-    else => none
-  }
+fn is_read_alone(piece: Str, max_edits: Size) -> Bool {
+  read = outcome(() => english.decode_words([piece], max_edits))
+  read is not :refused(:unknown_word(_) | :ambiguous_word(_, _))
 }

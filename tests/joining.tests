@@ -1,6 +1,6 @@
 // Someone who hears "zigzag" may well write "zig zag".
 import spoken { Codebook, Mending, Separation, Slip }
-import ./helpers { ShortCode, english, outcome, plain_words }
+import ./helpers { ShortCode, english, outcome, plain_outcome, plain_words }
 
 const coffee: List<u8> = [0xc0, 0xff, 0xee, 0x42]  // second zigzag vector enigma network
 
@@ -66,11 +66,9 @@ test "a list's entries aren't joined" {
     == :slips([Slip { kind: :extra, my_at: 2, heard_at: 2 }], [])
 }
 
-test "a piece that could join either neighbor joins the one before it" {
-  expect english.decode("make up date") fails :ambiguous_word(1, words)
-    and words == ["debate", "update"]
-  expect english.compare(bytes_for("second before stadium"), "second be fore st")
-    == :unfinished(3, [])
+test "a piece that could join either neighbor is in doubt" {
+  expect english.decode("make up date") fails :word_in_doubt(0)
+  expect english.decode("second be fore st") fails :word_in_doubt(1)
 }
 
 test "pieces may be in any script, case or normal form" {
@@ -81,30 +79,31 @@ test "pieces may be in any script, case or normal form" {
   expect book.decode(text, 0) == :exact([])
 }
 
-test "two abbreviations that happen to spell a word are still two words" {
+test "two abbreviations that happen to spell a word are in doubt" {
   bytes = bytes_for("boxcar caramel")
-  text = "box car {english.encode_words(bytes)[2]}"
-  expect english.decode(text, each(0, 2)) == :exact(bytes)
-  expect english.compare(bytes, text) == :exact_match
+  check = english.encode_words(bytes)[2]
+  expect english.decode("box car {check}", each(0, 2)) fails :word_in_doubt(0)
+  expect english.compare(bytes, "box car {check}") is :slips([_, _], [])
+  expect english.decode("box cara {check}") == :exact(bytes)
 }
 
 test "a repeated abbreviation isn't taken for one word" {
   bytes = bytes_for("second pompom vector")
   check = english.encode_words(bytes)[3]
   expect english.decode("second pom vector {check}") == :exact(bytes)
-  expect english.decode("second pom pom vector {check}") fails :broken_alternation(2)
+  expect english.decode("second pom pom vector {check}") fails :word_in_doubt(1)
   expect english.compare(bytes, "second pom pom vector {check}")
-    == :slips([Slip { kind: :repeated, my_at: 2, heard_at: 2 }], [])
+    == :slips([Slip { kind: :unclear, my_at: 1, heard_at: 1 }], [])
 }
 
 // Joined, one of these codes in 256 would pass the check with other bytes.
-test "a dropped word is placed, though the words around it then spell one" {
+test "if the words around a dropped one spell a word, that doubt is told in place of the break" {
   (first, second, typed) = each(("cowboy", "boycott", "boy"), ("teapot", "pivot", "pot"))
   for dropped in english.lists().0[..256] {
     code = english.encode_words(bytes_for("second {first} {dropped} {second} vector"))
     (start, end) = ("second {first[..3]}", "{typed} vector {code[5]}")
     _ = english.decode("{start} {dropped} {end}")
-    expect english.decode("{start} {end}") fails :broken_alternation(2)
+    expect english.decode("{start} {end}") fails :word_in_doubt(1)
   }
 }
 
@@ -113,7 +112,7 @@ test "a piece that takes more edits than are allowed is no word, and is joined" 
   text = "dust pan {english.encode_words(bytes)[1]}"  // "pan" is two edits from piano.
   expect english.decode(text, each(0, 1)) == :exact(bytes)
   expect english.compare(bytes, text, each(0, 1)) == :exact_match
-  expect english.decode(text, 2) fails :no_check_word
+  expect english.decode(text, 2) fails :word_in_doubt(0)
 }
 
 test "every word is read, wherever it's split, unless both pieces are words" {
@@ -122,8 +121,7 @@ test "every word is read, wherever it's split, unless both pieces are words" {
       pieces = [word[..at], word[at..]]
       expected = plain_words(pieces, 2)
       expect english.compare([], pieces.join(" ")) == english.compare_words([], expected)
-      expect outcome(() => english.decode(pieces.join("-")))
-        == outcome(() => english.decode_words(expected))
+      expect outcome(() => english.decode(pieces.join("-"))) == plain_outcome(expected, 2)
     }
   }
 }
@@ -156,8 +154,7 @@ test "the reader and the comparison both find the words that a plain model does"
 
   (text, max_edits) = (pieces.join(" "), Int(draw) % 3)
   words = plain_words(pieces, max_edits)
-  expect outcome(() => english.decode(text, max_edits))
-    == outcome(() => english.decode_words(words, max_edits))
+  expect outcome(() => english.decode(text, max_edits)) == plain_outcome(words, max_edits)
   expect english.compare(bytes, text, max_edits, 99)
     == english.compare_words(bytes, words, max_edits, 99)
 }

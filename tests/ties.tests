@@ -1,38 +1,33 @@
 // A piece that could join either neighbor mustn't hide a word that's dropped, repeated or swapped.
 import random
 import spoken { Codebook, Separation }
-import ./helpers { crowded_book, english, outcome, plain_words }
+import ./helpers { crowded_book, english, outcome }
 
-test "a dropped word is placed, though the last word then reads as another" {
+test "a dropped word is noticed, though the last word could then be read as another" {
   expect english.decode("ability mermaid micro lounge be fore") is :exact(_)
   expect english.decode("ability mermaid microbe fore") is :exact(_)
-  expect english.decode("ability mermaid micro be fore") fails :ambiguous_word(3, _)
+  expect english.decode("ability mermaid micro be fore") fails :word_in_doubt(2)
 }
 
-fn is_read_as(text: Str, words: Str) -> Bool {
-  list = words.words().list()
-  english.compare([], text, max_slips: 9) == english.compare_words([], list, max_slips: 9)
-    and outcome(() => english.decode(text)) == outcome(() => english.decode_words(list))
-    and plain_words(text.words().list(), 2) == list.map(word => "{word}")
+test "a run of more than two pieces is one word in doubt, however it could be grouped" {
+  (run, rest) = each(
+    ("micro be fore", "zigzag vector"),
+    ("micro be fore", "zigzag"),
+    ("micro be fore", "zig zag"),
+    ("zigza g eneral", ""),    // Either way, that's zigzag and general.
+    ("gumdr op era ser", ""),  // Only gumdrop and eraser would leave no piece over.
+    ("guit ar cade t ackle", "sec vec"),
+  )
+
+  expect english.decode("{run} {rest}") fails :word_in_doubt(0)
+  expect english.compare([], "{run} {rest}") == english.compare([], "qqqqqq {rest}")
 }
 
-test "where no mistake could be hidden, the piece joins the one before it" {
-  expect is_read_as("micro be fore zigzag vector", "microbe fore zigzag vector")
-  expect is_read_as("zigza g eneral", "zigzag eneral")     // Either way, that's general.
-  expect is_read_as("gumdr op era ser", "gumdrop eraser")  // The other way, "ser" is no word.
-}
-
-test "elsewhere it joins neither" {
-  expect is_read_as("micro be fore zigzag", "micro be fore zigzag")
-  expect is_read_as("micro be fore zig zag", "micro be fore zigzag")
-  expect is_read_as("guit ar cade t ackle sec vec", "guit ar cadet ackle sec vec")
-}
-
-test "nor does it if the two readings have different counts of words" {
+test "so it is if the two readings have different counts of words" {
   book = Codebook(english.words()[1..] + ["bebo"], Separation { min_distance: 1 })
 
   // It's microbe and boxcar, or else microbe, bebo and a misspelled boxcar.
-  expect book.decode("micro be bo xcar zigzag vector enigma") fails :ambiguous_word(1, _)
+  expect book.decode("micro be bo xcar zigzag vector enigma") fails :word_in_doubt(0)
 }
 
 fn typed_somehow(word: Str, edit rng: random.Rng) -> Text {
