@@ -174,33 +174,29 @@ These are proved for every codebook and byte string. proved.stet has the laws ab
 
 **Spelling and reading**
 - The bytes come back exactly, with their length, both from a text and from a list of words.
-- They also come back if each word is either cut no shorter than its opening, or has a few edits:
-  fewer than half of `min_distance`, and no more than `max_edits`. By default, that's three letters
-  or one edit.
+- They also come back from a list if each word is either cut no shorter than its opening, or has a
+  few edits: fewer than half of `min_distance`, and no more than `max_edits`. By default, that's
+  three letters or one edit.
 - No listed word holds a gap, such as a space, a hyphen, a comma or a period.
-- A text is cut into pieces at its gaps, so "enig,a" is two. Unless two pieces are joined, as below,
-  the text is read just as the list of its pieces is.
+- A text is cut into pieces at its gaps, so "enig,a" is two. Unless two neighbors spell a listed
+  word, the text is read just as the list of its pieces is.
 
 **Words that are typed as two**
-- A text's words are its pieces, in order, with none lost. Each is a piece as it was typed, or the
-  listed word that two pieces spell exactly.
-- Two pieces that spell a listed word are joined, unless both are words on their own. If a piece
-  could join either neighbor, what happens is only tested.
-- If the reader accepts a list of words, none of them are joined when they're typed as a text, even
-  if some are dropped, repeated or swapped.
+- A text's words are its lone pieces and its longest runs, in order, with none lost. A run is the
+  listed word that it spells exactly, or is in doubt, just as the rule above says.
+- A doubt is reported exactly when it's the first word that can't be read, and never for a list.
+- Say that each word is typed as one piece that's read as that word, or as two that spell it and
+  aren't both listed words. Then you get your bytes or a doubt, and never other bytes.
+- If you also drop a word, add or repeat one, or swap two neighbors, the text is refused. Unless a
+  word is in doubt, a dropped word is reported as it is in a list.
 - The reader and the comparison find the same words in a text, whatever bytes you hold.
 
-**Mistakes,** in any code that would have been accepted, even with abbreviations and misspellings.
+**Mistakes,** in any list that would have been accepted, even with abbreviations and misspellings.
 - Dropping a word, adding or repeating one, or swapping two neighbors is refused, and that includes
   the check word.
 - A dropped word's position is reported. If it was one of the last two, the problem is
   `:no_check_word`.
 - Whatever word is typed in place of one of them, the code is refused or gives the same bytes.
-
-Neither these three rules nor the return of the bytes is proved for a text in which a word is typed
-as two, and there they can fail. "atrium dungeon cowboy", typed as "atrium cow boy", gives other
-bytes with no warning. Near a piece that could join either neighbor, a dropped word can be reported
-at the wrong position, or as an ambiguous or unknown word. REVIEWS.md has the cases.
 
 **Abbreviations and mendings**
 - Each word that's accepted is read as the one that the returned bytes have in that place. What was
@@ -210,6 +206,7 @@ at the wrong position, or as an ambiguous or unknown word. REVIEWS.md has the ca
 - Each misspelled word is reported as a mending, once and in order, and no other word is.
 - A word is called unknown only if it's empty, or starts no word and is no small misspelling of a
   closest one. An ambiguous word's list has just the words that it starts, or that tie for closest.
+- The first word that's unknown or ambiguous is the one reported, whatever comes of the alternation.
 - Completions are just the words that start with what was typed.
 - However large `max_edits` is, `decode_words` counts no more edits than the longest listed word has
   letters.
@@ -246,10 +243,8 @@ These are only tested:
 - that enough words are found, and the same ones whatever the vocabulary's order, repeats and case
 - that the lists and the check word stay the same from one version to the next
 - what `lists()` and `words()` return, and that words are offered in Unicode's order (é after z)
-- that if a text with words typed as two is read right, then dropping, repeating or swapping one of
-  its words is noticed
 - that a very long word is refused promptly, and a long code of split words is read promptly
-- which problem is reported when there are several, and the messages
+- the messages
 - which of several equally short lists of slips is told, and that three slips is the default
 - that a comparison's messages quote no words, and that long codes are compared promptly
 - that a code from other lists is refused, which fails about one time in 256

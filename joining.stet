@@ -11,6 +11,9 @@ internal fn Codebook.words_in(self, text: Str, max_edits: Size) -> List<Str?> {
   spec typed = gaps.split(text)
 
   claim @are_made_of(result, typed, typed.size, max_edits)
+  claim if every at in 1..typed.size { not @are_linked(typed[at - 1], typed[at]) } {
+    result.size == typed.size and every at, word in result { word == typed[at] }
+  }
 
   pieces = gaps.split(text)
 
@@ -20,6 +23,11 @@ internal fn Codebook.words_in(self, text: Str, max_edits: Size) -> List<Str?> {
   for at, piece in pieces {
     invariant @are_made_of(words, pieces, at, max_edits) and @is_remembered(known, max_edits)
     invariant if at > 0 { start == @run_start(pieces, at - 1) }
+    invariant if every other in 1..pieces.size {
+      not @are_linked(pieces[other - 1], pieces[other])
+    } {
+      words.size == at and every other, word in words { word == pieces[other] }
+    }
 
     if at > 0 and @spelled_by(pieces[at - 1], piece) is some(index) {
       is_in_doubt = at - start > 1
@@ -36,7 +44,11 @@ internal fn Codebook.words_in(self, text: Str, max_edits: Size) -> List<Str?> {
 }
 
 // The same words as a list's entries. One that's in doubt is left blank, which makes it unknown.
-internal fn with_blanks(words: [Str?]) -> List<Str> { words.map(word => word else "") }
+internal fn with_blanks(words: [Str?]) -> List<Str> {
+  claim result.size == words.size and every at, word in words { result[at] == (word else "") }
+
+  words.map(word => word else "")
+}
 
 // The index of the word that two pieces spell in full.
 fn Codebook.spelled_by(self, first: Str, second: Str) -> Size? {
@@ -132,6 +144,42 @@ spec fn Codebook.is_word_for(self, found: Str?, run: [Str], max_edits: Size) -> 
   }
 
   any word in @entries { found == word.spelling and @spell(run[0], run[1], word) }
+}
+
+// The pieces are the words that were meant, in order. Each word is one piece that's read as it,
+// whether whole, cut short or misspelled, or else two pieces that spell it.
+internal spec fn Codebook.is_typed_as(
+  self,
+  meant: [Symbol],
+  pieces: [Str],
+  max_edits: Size,
+) -> Bool {
+  opaque
+
+  @uses_up(meant, pieces, pieces.size, max_edits)
+}
+
+// The same, for the first `count` pieces.
+spec fn Codebook.uses_up(
+  self,
+  meant: [Symbol],
+  pieces: [Str],
+  count: Int,
+  max_edits: Size,
+) -> Bool {
+  decreases meant.size
+
+  if meant.size == 0 or not 0 < count <= pieces.size { return meant.size == 0 and count == 0 }
+  (others, last) = (meant[..meant.size - 1], meant[meant.size - 1])
+  (@is_read_as(pieces[count - 1], last, max_edits)
+      and @uses_up(others, pieces, count - 1, max_edits))
+    or (count >= 2
+      and @spell(pieces[count - 2], pieces[count - 1], @word_for(last))
+      and @uses_up(others, pieces, count - 2, max_edits))
+}
+
+spec fn Codebook.is_read_as(self, typed: Str, symbol: Symbol, max_edits: Size) -> Bool {
+  lookup.means(@entries, letters_of(typed), 2 * symbol.place + symbol.side, max_edits)
 }
 
 spec fn Codebook.is_remembered(self, known: Map<List<Char>, Bool>, max_edits: Size) -> Bool {

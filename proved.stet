@@ -21,7 +21,6 @@ pub fn read_text_unchanged(book: Codebook, bytes: [u8], max_edits: Size) -> spok
 
   text = book.encode(bytes)
   proof gaps.words_come_back(book.encode_words(bytes), " ")
-  prove every word in book.encode_words(bytes) { book.is_listed(word) }
   book.decode(text, max_edits)
 }
 
@@ -122,6 +121,7 @@ pub fn swap_is_refused(book: Codebook, bytes: [u8], at: Size, max_edits: Size) -
   spec code = seal(book.seed, bytes)
   spec heard = code.with_item_at(at, code[at + 1]).with_item_at(at + 1, code[at])
   proof swapped_neighbors_are_noticed(book.seed, bytes, heard, at)
+  prove book.spells(words, heard)
   _ = book.decode_words(words, max_edits) catch _ { return true }
   false
 }
@@ -217,6 +217,75 @@ pub fn one_word_cannot_change_the_bytes(
   prove _heard == _code.with_item_at(at, _heard[at])
   proof if _heard[at] != _code[at] { a_wrong_word_is_noticed(book.seed, bytes, _heard, at) }
   read == bytes
+}
+
+// The same laws for a text, in which any of the words may also be typed as two.
+
+pub proof fn a_right_text_never_gives_other_bytes(
+  book: Codebook,
+  bytes: List<u8>,
+  code: List<Symbol>,
+  text: Str,
+  max_edits: Size,
+) {
+  require code == seal(book.seed, bytes)
+  require book.is_typed_as(code, gaps.split(text), max_edits)
+
+  claim if book.decode(text, max_edits) returns reading { spoken.bytes_of(reading) == bytes }
+  claim if book.decode(text, max_edits) fails problem { problem is :word_in_doubt(_) }
+}
+
+pub proof fn a_drop_in_a_text_is_placed_or_in_doubt(
+  book: Codebook,
+  bytes: List<u8>,
+  heard: List<Symbol>,
+  at: Size,
+  text: Str,
+  max_edits: Size,
+) {
+  require at <= bytes.size and heard == seal(book.seed, bytes).without(at)
+  require book.is_typed_as(heard, gaps.split(text), max_edits)
+
+  claim book.decode(text, max_edits) fails problem
+    and (problem is :word_in_doubt(_)
+      or problem == if at < bytes.size - 1 { :broken_alternation(at) } else { :no_check_word })
+
+  a_dropped_word_is_placed(book.seed, bytes, heard, at)
+}
+
+pub proof fn an_extra_word_in_a_text_is_refused(
+  book: Codebook,
+  bytes: List<u8>,
+  heard: List<Symbol>,
+  at: Size,
+  text: Str,
+  max_edits: Size,
+) {
+  require at < heard.size and heard.without(at) == seal(book.seed, bytes)
+  require book.is_typed_as(heard, gaps.split(text), max_edits)
+
+  claim book.decode(text, max_edits) fails _
+
+  an_extra_word_is_noticed(book.seed, bytes, heard, at)
+}
+
+pub proof fn a_swap_in_a_text_is_refused(
+  book: Codebook,
+  bytes: List<u8>,
+  heard: List<Symbol>,
+  at: Size,
+  text: Str,
+  max_edits: Size,
+) {
+  spec code = seal(book.seed, bytes)
+
+  require at < bytes.size
+  require heard == code.with_item_at(at, code[at + 1]).with_item_at(at + 1, code[at])
+  require book.is_typed_as(heard, gaps.split(text), max_edits)
+
+  claim book.decode(text, max_edits) fails _
+
+  swapped_neighbors_are_noticed(book.seed, bytes, heard, at)
 }
 
 // A comparison agrees with the reader, however many slips are allowed.

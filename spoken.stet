@@ -10,7 +10,7 @@ import ./problem
 import ./selection { Word, letters_of }
 import ./slips
 
-part comparing, joining, proofs/hearing
+part comparing, joining, proofs/hearing, proofs/runs
 
 pub type Problem = problem.Problem
 pub type Separation = selection.Separation
@@ -131,7 +131,48 @@ pub fn Codebook.encode_words(self, bytes: [u8]) -> List<Text> {
 // as "zig zag", are read as that word, but are refused as in doubt if they could be other words.
 pub fn Codebook.decode(self, text: Str, max_edits: Size = default_max_edits) -> Reading
     fails Problem {
+  spec found = @words_in(text, max_edits)
+
+  // Whole words are never in doubt.
+  claim every bytes: List<u8> {
+    if @spells(gaps.split(text), frame.seal(@seed, bytes)) {
+      succeeds and result is :exact(read) and read == bytes
+    }
+  }
+
+  // Unless a word is in doubt, the text gives the bytes or the problem that the meant words do.
+  claim every meant: List<Symbol> {
+    if @is_typed_as(meant, gaps.split(text), max_edits) {
+      if fails problem {
+        problem is :word_in_doubt(_) or (frame.open(@seed, meant) fails same and same == problem)
+      } else {
+        succeeds and frame.is_code(meant, @seed, bytes_of(result))
+      }
+    }
+  }
+
+  // A doubt is told just when it's the first word that can't be read.
+  claim every at: Size {
+    (fails :word_in_doubt(told) and told == at)
+      == (@is_first_unread(with_blanks(found), at, max_edits) and found[at] is none)
+  }
+
   words = @words_in(text, max_edits)
+  proof a_blank_is_unknown(self, max_edits)
+  prove every meant: List<Symbol> {
+    if @is_typed_as(meant, gaps.split(text), max_edits) {
+      @are_meant_or_in_doubt(words, meant, max_edits)
+    }
+  } by {
+    words_are_as_meant_or_in_doubt(self, meant, gaps.split(text), words, max_edits)
+  }
+
+  prove every meant: List<Symbol> {
+    if @spells(gaps.split(text), meant) { @spells(with_blanks(words), meant) }
+  } by {
+    whole_words_stay_apart(self, gaps.split(text), meant)
+  }
+
   @decode_words(with_blanks(words), max_edits) catch :unknown_word(at) {
     fail if words[at] is none { :word_in_doubt(at) } else { :unknown_word(at) }
   }
@@ -148,6 +189,12 @@ pub fn Codebook.decode_words(self, words: [Str], max_edits: Size = default_max_e
     }
   }
 
+  claim every bytes: List<u8> {
+    if @spells(words, frame.seal(@seed, bytes)) {
+      succeeds and result is :exact(read) and read == bytes
+    }
+  }
+
   claim every meant: List<Symbol> {
     if @reads_as(words, meant, max_edits) and frame.open(@seed, meant) fails problem {
       fails same and same == problem
@@ -155,6 +202,12 @@ pub fn Codebook.decode_words(self, words: [Str], max_edits: Size = default_max_e
   }
 
   claim if fails problem { @is_fair_refusal(words, max_edits, problem) }
+  claim if fails :unknown_word(at) { @is_first_unread(words, at, max_edits) }
+  claim every at in 0..words.size {
+    if @is_first_unread(words, at, max_edits) {
+      fails :unknown_word(found) | :ambiguous_word(found, _) and found == at
+    }
+  }
 
   // The codebook bounds the work of comparing two words, whatever is typed or allowed.
   claim before edits.distance(_, _, limit) {
@@ -182,6 +235,9 @@ fn Codebook.recognize(self, words: [Str], max_edits: Size) -> (List<Symbol>, Lis
   }
 
   claim if fails problem { @is_fair_refusal(words, max_edits, problem) }
+  claim if fails problem {
+    problem is :unknown_word(at) | :ambiguous_word(at, _) and @is_first_unread(words, at, max_edits)
+  }
 
   var symbols = List<Symbol>(), mendings = List<Mending>()
   for at, typed in words {
@@ -286,8 +342,17 @@ internal spec fn Codebook.is_fair_reading(
   }
 }
 
+// The word at `at` is the first that means no listed word.
+spec fn Codebook.is_first_unread(self, words: [Str], at: Int, max_edits: Size) -> Bool {
+  opaque
+
+  0 <= at < words.size
+    and not @is_word(letters_of(words[at]), max_edits)
+    and every earlier in 0..at { @is_word(letters_of(words[earlier]), max_edits) }
+}
+
 // A word is only called unknown if it could mean none, and ambiguous if it could mean each of those
-// that are named and no other.
+// that are named and no other. In a list, none is in doubt.
 internal spec fn Codebook.is_fair_refusal(
   self,
   words: [Str],
@@ -299,6 +364,7 @@ internal spec fn Codebook.is_fair_refusal(
       not lookup.could_mean(@entries, letters_of(words[at]), max_edits, word)
     }
     :ambiguous_word(at, named) => at < words.size
+      and letters_of(words[at]).size > 0
       and named.size > 1
       and (every word in @entries {
         if lookup.could_mean(@entries, letters_of(words[at]), max_edits, word) {
@@ -311,6 +377,7 @@ internal spec fn Codebook.is_fair_refusal(
             and lookup.could_mean(@entries, letters_of(words[at]), max_edits, word)
         }
       }
+    :word_in_doubt(_) => false
     else => true
   }
 }
