@@ -5,6 +5,11 @@
    words" then clashes with rules 13 and 14: the text can be, letter for letter, another code typed
    whole. It's read as two words, which keeps rule 1. This takes a listed word that begins with a
    combining mark or the end of a Korean syllable, and only changing the lists would rule it out.
+2. **Should a cut between two marks win over another word?** It doesn't: the ticket keeps a reading
+   as another word, and that's taken to include a mending. Such a cut is then no start of its own
+   word for rules 4, 13 and 14. One in a code is refused, but two, or one with another mistake, can
+   pass the check like any two mistakes. If the cut won, a word that's whole or has one slip would
+   no longer always be read.
 
 ## Rules that must always hold
 1. I get back exactly the bytes that I spelled, and as many of them, even none or all zeros.
@@ -12,7 +17,8 @@
 3. If a word goes missing, I'm told where, unless a word is in doubt, as it is if the pieces around
    the missing one spell a listed word. Then I'm told of the doubt.
 4. My misspelling is mended only when a single word is closest, and never without my being told.
-   A word that I typed right, in full or cut short, is never reported as mended.
+   A word that I typed right, in full or cut short, is never reported as mended, unless it's cut
+   between two marks and is read as another word.
 5. No two words in the lists start alike or are spelled nearly alike, and all are from my vocabulary.
 6. The other side builds the same lists from the same vocabulary, whether or not it was saved with
    a byte order mark.

@@ -150,6 +150,13 @@ do, or that you wouldn't want said.
 Any script will do. A Korean syllable counts as one letter, so a word needs three syllables by
 default, and a half-typed syllable has no completions: 가 doesn't offer 간각.
 
+A word that's cut between two marks on one letter is read and offered like any other start,
+whichever mark was typed first, if Unicode counts both orders as the same text. There are two limits.
+- If the letters as they stand are read as another word, cut short or misspelled, that reading is
+  kept. Your word is still among the completions.
+- An accent that makes one character with its letter, as in é or ệ, is an edit if it's missing. So
+  "zombiê" is a misspelling of "zombiệ", and no start of it.
+
 Both sides need the same vocabulary and separation, and one added word can change the lists. To fix
 them for good, save `book.words()` and use that as the vocabulary. Its order, repeats and case make
 no difference, except that Turkish ı and i aren't the same letters as their capitals, so a Turkish
@@ -200,9 +207,10 @@ These are proved for every codebook and byte string. proved.stet has the laws ab
 
 **Abbreviations and mendings**
 - Each word that's accepted is read as the one that the returned bytes have in that place. What was
-  typed either starts that word and no other, or else starts no word and is a small misspelling:
-  closer to that word than to any other, within `max_edits`, and under half of its letters. A code
-  whose words are all typed in those ways is accepted.
+  typed is either the first letters of that word and no other, or else those of no word and a small
+  misspelling: closer to that word than to any other, within `max_edits`, and under half of its
+  letters. Failing both, it's that word and no other, cut between two marks. A list whose words are
+  all typed in those ways is accepted.
 - Each misspelled word is reported as a mending, once and in order, and no other word is.
 - A word is called unknown only if it's empty, or starts no word and is no small misspelling of a
   closest one. An ambiguous word's list has just the words that it starts, or that tie for closest.
@@ -233,10 +241,11 @@ These are proved for every codebook and byte string. proved.stet has the laws ab
 
 The proofs are about calls that return, so they don't rule out a panic. They count and compare
 letters after invisible characters are dropped, and after Unicode's case folding and normalizing,
-all of which they take as given.
+all of which they take as given. They also trust the code that recognizes a cut between two marks.
 
 These are only tested:
 - that folding, which characters a word may hold, and which other characters are gaps
+- that a word's cuts between two marks are found, and nothing else is taken for one
 - how a vocabulary's entries are trimmed, and so that a byte order mark doesn't change the lists
 - that invisible characters change no reading, problem or completion
 - that the defaults are three letters, three edits apart, and two edits to mend

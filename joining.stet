@@ -104,6 +104,8 @@ internal spec fn Codebook.spell(self, first: Str, second: Str, word: Word) -> Bo
 }
 
 internal spec fn Codebook.are_linked(self, first: Str, second: Str) -> Bool {
+  opaque
+
   any word in @entries { @spell(first, second, word) }
 }
 
@@ -112,6 +114,7 @@ spec fn Codebook.run_start(self, pieces: [Str], at: Int) -> Int {
   decreases at
 
   claim if at >= 0 { 0 <= result <= at }
+  claim if 0 < result < pieces.size { not @are_linked(pieces[result - 1], pieces[result]) }
 
   if 0 < at < pieces.size and @are_linked(pieces[at - 1], pieces[at]) {
     @run_start(pieces, at - 1)

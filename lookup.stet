@@ -4,16 +4,37 @@
 // word it could find a likeness there, and hide the break.
 
 import ./edits { distance, edit_count }
+import ./marks
 import ./selection { Separation, Word }
 
 // What was found, as indexes in the words that were searched.
 pub type Found =
-  | start_of(Size)  // It's the whole word, or a start that no other word has.
-  | closest(Size)   // It starts no word, and is a small misspelling of this one.
+  | start_of(Size)  // It's this word, in full or cut short.
+  | closest(Size)   // It's a small misspelling of this one.
   | several(List<Size>)
   | nothing
 
+// Returns the words that this starts, including those that it cuts between two marks.
 pub fn starting_with(words: [Word], typed: [Char]) -> List<Size> {
+  claim every index in result { index < words.size and is_start(words[index], typed) }
+  claim every index, word in words {
+    if is_start(word, typed) { result.has(index) }
+  }
+
+  claim is_rising(result)
+
+  if not marks.ends_in_mark(typed) { return with_prefix(words, typed) }
+  var found = List<Size>()
+  for index, word in words {
+    if word.letters.starts_with(typed) or marks.left_to_type(word.letters, typed) is not none {
+      found.push(index)
+    }
+  }
+
+  found
+}
+
+fn with_prefix(words: [Word], typed: [Char]) -> List<Size> {
   claim every index in result {
     index < words.size and words[index].letters.starts_with(typed)
   }
@@ -64,12 +85,56 @@ fn nearest(words: [Word], typed: [Char], max_edits: Size) -> (List<Size>, Size) 
 // Most of a word has to be right, or almost any two letters would be mended into a short one.
 fn is_small_slip(word: Word, edits: Size) -> Bool { 2 * edits < word.letters.size }
 
+// A cut between two marks counts like any other start, unless the letters as they stand mean
+// another word. Otherwise a word that's whole, or has one slip, could be mistaken for such a cut.
 pub fn find(words: [Word], typed: [Char], max_edits: Size) -> Found {
+  claim match result {
+    :start_of(index) => means(words, typed, index, max_edits) and is_start(words[index], typed)
+    :closest(index) => means(words, typed, index, max_edits) and not is_start(words[index], typed)
+    :several(indexes) => indexes.size > 1 and are_the_candidates(words, typed, max_edits, indexes)
+    :nothing => every word in words { not could_mean(words, typed, max_edits, word) }
+  }
+
+  claim every index in 0..words.size {
+    if means(words, typed, index, max_edits) {
+      result is :start_of(found) | :closest(found) and found == index
+    }
+  }
+
+  claim every index in 0..words.size {
+    if typed.size > 0 and is_only_start(words, typed, index) {
+      result is :start_of(found) and found == index
+    }
+  }
+
+  plain = find_by_letters(words, typed, max_edits)
+  if plain is :start_of(_) or not marks.ends_in_mark(typed) { return plain }
+  starts = starting_with(words, typed)
+  if plain is :closest(index) {
+    return if starts.has(index) { :start_of(index) } else { plain }
+  }
+
+  match starts.size {
+    0 => plain
+    1 => :start_of(starts[0])
+    else => :several(starts)
+  }
+}
+
+// Takes the letters as they stand, for the first of a word's or for a misspelling.
+fn find_by_letters(words: [Word], typed: [Char], max_edits: Size) -> Found {
   claim match result {
     :start_of(index) => typed.size > 0 and is_only_start(words, typed, index)
     :closest(index) =>
       is_misspelling(words, typed, max_edits) and is_only_closest(words, typed, index)
-    :several(indexes) => indexes.size > 1 and are_the_candidates(words, typed, max_edits, indexes)
+    :several(indexes) => typed.size > 0
+      and indexes.size > 1
+      and is_rising(indexes)
+      and (every index in indexes { index < words.size })
+      and every index, word in words {
+        indexes.has(index)
+          == (word.letters.starts_with(typed) or could_be_mended_to(words, typed, max_edits, word))
+      }
     :nothing => typed.is_empty()
       or not (starts_a_word(words, typed) or is_misspelling(words, typed, max_edits))
   }
@@ -87,7 +152,7 @@ pub fn find(words: [Word], typed: [Char], max_edits: Size) -> Found {
   }
 
   if typed.is_empty() { return :nothing }
-  starts = starting_with(words, typed)
+  starts = with_prefix(words, typed)
   if starts.size == 1 { return :start_of(starts[0]) }
   if starts.size > 1 { return :several(starts) }
 
@@ -136,18 +201,44 @@ pub spec fn is_misspelling(words: [Word], typed: [Char], max_edits: Size) -> Boo
   }
 }
 
-// What was typed starts this word and no other, or else it's a small misspelling, and this word
-// alone is closest.
-pub spec fn means(words: [Word], typed: [Char], index: Int, max_edits: Size) -> Bool {
+spec fn could_be_mended_to(words: [Word], typed: [Char], max_edits: Size, word: Word) -> Bool {
+  is_misspelling(words, typed, max_edits) and is_closest(words, typed, word)
+}
+
+// It's the word in full or cut short, perhaps between two marks on one letter.
+pub spec fn is_start(word: Word, typed: [Char]) -> Bool {
+  opaque
+
+  word.letters.starts_with(typed)
+    or (marks.ends_in_mark(typed) and marks.left_to_type(word.letters, typed) is not none)
+}
+
+// These are the first letters of this word and no other, or else they're a small misspelling, and
+// this word alone is closest.
+pub spec fn means_by_letters(words: [Word], typed: [Char], index: Int, max_edits: Size) -> Bool {
   (typed.size > 0 and is_only_start(words, typed, index))
     or (is_misspelling(words, typed, max_edits) and is_only_closest(words, typed, index))
 }
 
+// Letters that mean no word as they stand may still be a start of just one, cut between two marks.
+pub spec fn means(words: [Word], typed: [Char], index: Int, max_edits: Size) -> Bool {
+  opaque
+
+  means_by_letters(words, typed, index, max_edits)
+    or (typed.size > 0 and 0 <= index < words.size and every other, word in words {
+      is_start(word, typed) == (other == index)
+        and not means_by_letters(words, typed, other, max_edits)
+    })
+}
+
 // Whether what was typed could mean this word.
 pub spec fn could_mean(words: [Word], typed: [Char], max_edits: Size, word: Word) -> Bool {
+  opaque
+
   typed.size > 0
-    and (word.letters.starts_with(typed)
-      or (is_misspelling(words, typed, max_edits) and is_closest(words, typed, word)))
+    and (is_start(word, typed)
+      or (could_be_mended_to(words, typed, max_edits, word)
+        and every other in words { not is_start(other, typed) }))
 }
 
 // These are all the words that it could mean, once each and in order.
@@ -174,6 +265,18 @@ pub spec fn is_typed_well_enough(
   slips = edit_count(word, typed)
   (word.starts_with(typed) and typed.size >= separation.opening_size)
     or (2 * slips < separation.min_distance and slips <= max_edits)
+}
+
+pub proof fn nothing_means_two_words(
+  words: [Word],
+  typed: [Char],
+  a: Int,
+  b: Int,
+  max_edits: Size,
+) {
+  require means(words, typed, a, max_edits) and means(words, typed, b, max_edits)
+
+  claim a == b
 }
 
 // This is what the separation is for. It doesn't depend on what the other words happen to be.

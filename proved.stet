@@ -214,6 +214,18 @@ pub fn one_word_cannot_change_the_bytes(
   var words = copy typed
   words[at] = other
   (read, _heard) = read_code(book, words, max_edits) catch _ { return true }
+  prove every place, symbol in _code {
+    if place != at { _heard[place] == symbol }
+  } by {
+    lookup.nothing_means_two_words(
+      book.entries,
+      letters_of(typed[place]),
+      2 * symbol.place + symbol.side,
+      2 * _heard[place].place + _heard[place].side,
+      max_edits,
+    )
+  }
+
   prove _heard == _code.with_item_at(at, _heard[at])
   proof if _heard[at] != _code[at] { a_wrong_word_is_noticed(book.seed, bytes, _heard, at) }
   read == bytes

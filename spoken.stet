@@ -259,12 +259,12 @@ fn Codebook.recognize(self, words: [Str], max_edits: Size) -> (List<Symbol>, Lis
 // lists, since offering only the word that fits would help someone to enter a code that's wrong.
 pub fn Codebook.completions(self, typed: Str) -> List<Text> {
   claim every word in @entries {
-    if word.letters.starts_with(letters_of(typed)) { result.has(word.spelling) }
+    if lookup.is_start(word, letters_of(typed)) { result.has(word.spelling) }
   }
 
   claim every offered in result {
     any word in @entries {
-      word.spelling == offered and word.letters.starts_with(letters_of(typed))
+      word.spelling == offered and lookup.is_start(word, letters_of(typed))
     }
   }
 
@@ -301,7 +301,7 @@ internal spec fn Codebook.reads_as(self, words: [Str], symbols: [Symbol], max_ed
 
 // It isn't the symbol's word, either in full or cut short.
 spec fn Codebook.needs_mending(self, typed: Str, symbol: Symbol) -> Bool {
-  not @word_for(symbol).letters.starts_with(letters_of(typed))
+  not lookup.is_start(@word_for(symbol), letters_of(typed))
 }
 
 // There's a mending for each word that needs one and for no other, once and in order.

@@ -39,11 +39,18 @@ proof fn runs_are_the_meant_words(
   if words[words.size - 1] is some(found) {
     prove book.is_word_for(found, pieces[start..end], max_edits)
     prove start == before
+    if not is_one_piece { a_whole_word_is_read(book, found, last, max_edits) }
     prove book.is_read_as(found, last, max_edits)
     runs_are_the_meant_words(book, others, pieces, start, earlier, start, max_edits)
   } else {
     runs_are_the_meant_words(book, meant, pieces, count, earlier, start, max_edits)
   }
+}
+
+proof fn a_whole_word_is_read(book: Codebook, typed: Str, symbol: Symbol, max_edits: Size) {
+  require letters_of(typed) == book.word_for(symbol).letters
+
+  claim book.is_read_as(typed, symbol, max_edits)
 }
 
 // The position of the first word that's in doubt, or the count of words if none is.

@@ -1,6 +1,6 @@
 // Normalizing can reorder the marks on a letter, so a word that's cut between two of them may not
 // begin with the same characters as the whole word does.
-import spoken { Codebook }
+import spoken { Codebook, Mending, Slip }
 import unicode
 import ./helpers { english }
 
@@ -24,6 +24,45 @@ test "a word that's cut between two marks is read and offered like any other sta
     expect book.decode(typed, 0) == :exact([])
     expect book.completions(typed) == [word]
   }
+}
+
+test "an accent that makes one character with its letter is still an edit if it's missing" {
+  book = ending_in(["zombi\u{1ec7}"])
+  typed = "zombi{each("\u{ea}", "\u{1eb9}", "e\u{302}", "e")}"
+  expect book.decode(typed) == :mended([], [Mending { at: 0, typed, word: "zombi\u{1ec7}" }])
+  expect book.decode(typed, 0) fails :unknown_word(0)
+  expect book.completions(typed).is_empty()
+}
+
+test "so is a mark that's missing from an earlier letter" {
+  book = ending_in(["zzzq\u{323}q\u{301}"])
+  expect book.decode("zzzqq\u{301}") is :mended(_, [_])
+}
+
+const wrong_word: List<Slip> = [Slip { kind: :wrong, my_at: 0, heard_at: 0 }]
+
+test "the first letters of another word are still read as that one, and both are offered" {
+  words: List<Text> = ["zq\u{301}aaa", "zq\u{301}\u{323}www"]
+  book = ending_in(words)
+  expect book.compare([], "zq\u{301}") == :slips(wrong_word, [])
+  expect book.completions("zq\u{301}") == words
+}
+
+test "a misspelling of another word is still mended to that one, if the edits are allowed" {
+  (typed, other, word) = ("zzzq\u{301}", "zyzq\u{301}", "zzzq\u{301}\u{323}www")
+  book = ending_in([other, word])
+  expect book.compare([], typed) == :slips(wrong_word, [Mending { at: 0, typed, word: other }])
+  expect book.decode(typed, 0) == :exact([])
+  expect book.completions(typed) == [word]
+}
+
+test "a cut that several words have is ambiguous" {
+  words: List<Text> = ["zq\u{301}\u{323}www", "zq\u{301}\u{331}aaa"]
+  expect ending_in(words).decode("zq\u{301}") fails :ambiguous_word(0, named) and named == words
+}
+
+test "a word may also be typed as two there" {
+  expect ending_in([burmese]).decode("{start_of(burmese, 6)} \u{1037}", each(0, 2)) == :exact([])
 }
 
 // Some of these change places when they're normalized, and some never do. None combines with a q.
