@@ -111,6 +111,16 @@ test "a vocabulary that's too small is refused" {
   expect "{TooFewWords { found: 513 }}".starts_with("found 513 of the 514 ")
 }
 
+test "the advice for too few words is to try a larger opening" {
+  vocabulary = english_words()[..648]
+  expect Codebook(vocabulary) fails refusal
+    and "{refusal}"
+      == "found 513 of the 514 well separated words that are needed: "
+        + "add to the vocabulary, or try a smaller min_distance, "
+        + "or a larger opening_size if the words are long enough"
+  expect Codebook(vocabulary, Separation { opening_size: 4 }).words().size == 514
+}
+
 // Each word moves up by one place in its list, so the check word would move with the byte's word.
 test "a code from slightly different lists is refused" {
   other = Codebook(english.words()[2..] + ["zzzqqq", "zzyxxx"])
