@@ -121,6 +121,20 @@ test "the advice for too few words is to try a larger opening" {
   expect Codebook(vocabulary, Separation { opening_size: 4 }).words().size == 514
 }
 
+fn words_found(vocabulary: [Str], separation: Separation) -> Size {
+  Codebook(vocabulary, separation).words().size catch refusal { refusal.found }
+}
+
+test "moving a setting the way that the message advises finds more words" {
+  vocabulary = english_words()[..each(100, 300, 648)]
+  found = words_found(vocabulary, Separation {})
+  advice = "{TooFewWords { found }}"
+  opening_size = if advice.contains("larger opening_size") { 4 } else { 2 }
+  min_distance = if advice.contains("larger min_distance") { 4 } else { 2 }
+  expect words_found(vocabulary, Separation { opening_size }) > found
+  expect words_found(vocabulary, Separation { min_distance }) > found
+}
+
 // Each word moves up by one place in its list, so the check word would move with the byte's word.
 test "a code from slightly different lists is refused" {
   other = Codebook(english.words()[2..] + ["zzzqqq", "zzyxxx"])
