@@ -27,7 +27,8 @@ pub data TooFewWords { found: Size }
 TooFewWords is Shown {
   fn text(self) -> Text {
     "found {@found} of the {word_count} well separated words that are needed: "
-      + "add to the vocabulary, or lower opening_size or min_distance"
+      + "add to the vocabulary, or try a smaller min_distance, "
+      + "or a larger opening_size if the words are long enough"
   }
 }
 
