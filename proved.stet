@@ -226,7 +226,6 @@ pub fn one_word_cannot_change_the_bytes(
     )
   }
 
-  prove _heard == _code.with_item_at(at, _heard[at])
   proof if _heard[at] != _code[at] { a_wrong_word_is_noticed(book.seed, bytes, _heard, at) }
   read == bytes
 }
@@ -277,8 +276,6 @@ pub proof fn an_extra_word_in_a_text_is_refused(
   require book.is_typed_as(heard, gaps.split(text), max_edits)
 
   claim book.decode(text, max_edits) fails _
-
-  an_extra_word_is_noticed(book.seed, bytes, heard, at)
 }
 
 pub proof fn a_swap_in_a_text_is_refused(

@@ -28,16 +28,13 @@ proof fn runs_are_the_meant_words(
   is_one_piece = book.is_read_as(pieces[count - 1], last, max_edits)
     and book.uses_up(others, pieces, count - 1, max_edits)
   before = if is_one_piece { count - 1 } else { count - 2 }
-  prove if not is_one_piece { book.are_linked(pieces[count - 2], pieces[count - 1]) }
   if end < count {
     runs_are_the_meant_words(book, others, pieces, before, words, end, max_edits)
     return
   }
 
   (earlier, start) = (words[..words.size - 1], book.run_start(pieces, end - 1))
-  prove if start > 0 { not book.are_linked(pieces[start - 1], pieces[start]) }
   if words[words.size - 1] is some(found) {
-    prove book.is_word_for(found, pieces[start..end], max_edits)
     prove start == before
     if not is_one_piece { a_whole_word_is_read(book, found, last, max_edits) }
     prove book.is_read_as(found, last, max_edits)
@@ -93,15 +90,10 @@ proof fn words_are_as_meant_or_in_doubt(
   claim book.are_meant_or_in_doubt(words, meant, max_edits)
 
   runs_are_the_meant_words(book, meant, pieces, pieces.size, words, pieces.size, max_edits)
-  a_blank_is_unknown(book, max_edits)
 }
 
 proof fn whole_words_stay_apart(book: Codebook, pieces: [Str], meant: [Symbol]) {
   require book.spells(pieces, meant)
 
   claim every at in 1..pieces.size { not book.are_linked(pieces[at - 1], pieces[at]) }
-
-  prove every at, piece in pieces { book.is_listed(piece) } by {
-    prove book.word_for(meant[at]).letters == letters_of(piece)
-  }
 }
