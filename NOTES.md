@@ -48,8 +48,8 @@
 - Case doesn't count, but accents do: a missing accent is one edit. Case follows Unicode's default
   rules, so Turkish I typed for ı, or İ for i, is an edit too.
 - Any start that only one word has is an abbreviation, even if it's under three letters.
-- What starts a word is read as an abbreviation, and is never mended into another word. A misspelled
-  abbreviation is compared with whole words only, so it's usually refused.
+- A word's first letters are read as an abbreviation, and never mended into another word. A
+  misspelled abbreviation is compared with whole words only, so it's usually refused.
 - Mending searches both lists, and neither the alternation nor the check word breaks a tie.
 - If a misspelling is small for any of the closest words, they're all offered as ambiguous. If it's
   small for none, the word is unknown, even where it would be small for a longer word that's farther.

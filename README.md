@@ -183,7 +183,7 @@ These are proved for every codebook and byte string. proved.stet has the laws ab
 - The bytes come back exactly, with their length, both from a text and from a list of words.
 - They also come back from a list if each word is either cut no shorter than its opening, or has a
   few edits: fewer than half of `min_distance`, and no more than `max_edits`. By default, that's
-  three letters or one edit.
+  three letters or one edit. This leaves out cuts between two marks, which are covered below.
 - No listed word holds a gap, such as a space, a hyphen, a comma or a period.
 - A text is cut into pieces at its gaps, so "enig,a" is two. Unless two neighbors spell a listed
   word, the text is read just as the list of its pieces is.
@@ -214,7 +214,7 @@ These are proved for every codebook and byte string. proved.stet has the laws ab
 - Each misspelled word is reported as a mending, once and in order, and no other word is.
 - A word is called unknown only if it's empty, or starts no word and is no small misspelling of a
   closest one. An ambiguous word's list has just the words that it starts, or that tie for closest.
-- The first word that's unknown or ambiguous is the one reported, whatever comes of the alternation.
+- In a list, the first word that's unknown or ambiguous is reported, before any other problem.
 - Completions are just the words that start with what was typed.
 - However large `max_edits` is, `decode_words` counts no more edits than the longest listed word has
   letters.
@@ -234,7 +234,7 @@ These are proved for every codebook and byte string. proved.stet has the laws ab
 - Their words are all trimmed entries of the vocabulary, and have at least `opening_size` and
   `min_distance` letters.
 - Any two have different openings and are at least `min_distance` edits apart, and each is at least
-  half that far from any start of the other.
+  half that far from any start of the other, apart from those that are cut between two marks.
 - A vocabulary is refused only if no other entry could be added to the words that were picked.
 - Wherever edits are counted, the count is the fewest that turn one spelling into the other, for
   words of any length (edits.stet).

@@ -129,7 +129,7 @@ pub fn Codebook.encode_words(self, bytes: [u8]) -> List<Text> {
 // A word may be cut short, as long as no other word starts the same way. One that's misspelled by
 // up to `max_edits` edits is mended, if a single word is closest and most of it was typed right.
 // Invisible characters are ignored, wherever they stand. Two pieces that spell a word in full, such
-// as "zig zag", are read as that word, but are refused as in doubt if they could be other words.
+// as "zig zag", are read as that word, unless the text can't say where its words end.
 pub fn Codebook.decode(self, text: Str, max_edits: Size = default_max_edits) -> Reading
     fails Problem {
   spec found = @words_in(text, max_edits)
