@@ -1,40 +1,35 @@
 # Notes
 
-## Open questions about the spec
-1. **What if a word is split into two listed words?** "Two listed words typed in full are always two
-   words" then clashes with rules 13 and 14: the text can be, letter for letter, another code typed
-   whole. It's read as two words, which keeps rule 1. This takes a listed word that begins with a
-   combining mark or the end of a Korean syllable, and only changing the lists would rule it out.
-2. **Should a cut between two marks win over another word?** It doesn't: the ticket keeps a reading
-   as another word, and that's taken to include a mending. Such a cut is then no start of its own
-   word for rules 4, 13 and 14. One in a code is refused, but two, or one with another mistake, can
-   pass the check like any two mistakes. If the cut won, a word that's whole or has one slip would
-   no longer always be read.
-
 ## Rules that must always hold
-1. I get back exactly the bytes that I spelled, and as many of them, even none or all zeros.
-2. If I drop a word, repeat a word or swap two neighbors, I'm told. That includes the check word.
-3. If a word goes missing, I'm told where, unless a word is in doubt, as it is if the pieces around
-   the missing one spell a listed word. Then I'm told of the doubt.
-4. My misspelling is mended only when a single word is closest, and never without my being told.
-   A word that I typed right, in full or cut short, is never reported as mended, unless it's cut
-   between two marks and is read as another word.
-5. No two words in the lists start alike or are spelled nearly alike, and all are from my vocabulary.
-6. The other side builds the same lists from the same vocabulary, whether or not it was saved with
-   a byte order mark.
-7. Invisible characters in what I type or paste never change the bytes, the problem and its
-   position, which words are mended, or the completions.
-8. A comparison tells me of a match exactly when the reader, given the same words and edits, returns
-   my bytes. I can't overlook that a match was mended.
-9. The slips that I'm told are all that differs: putting them right gives my code, and no shorter
-   list would. I'm told none for words that the reader accepts as another code.
-10. No answer of a comparison spells out my code. Only mendings hold words, and each comes from what
-    was heard alone.
-11. A word that's read from two pieces is exactly what they spell together.
-12. The reader and the comparison find the same words in a text.
-13. If I type each word right, whether whole, in two pieces or cut to a start that no other word has,
-    I get my bytes or a refusal, and never other bytes. Typed whole, I always get them.
-14. If I also drop a word, repeat one or swap two neighbors, the text is refused.
+1. **My bytes come back.** If I type the words whole, I get exactly the bytes that were spelled, and
+   as many of them, even none or all zeros. If I type each word right, whether whole, in two pieces
+   or cut to a start that no other word has, I get those bytes or a refusal, and never other bytes.
+   There are two limits.
+   - A word that's split into two listed words is two words. That takes a listed word that begins
+     with a combining mark or the end of a Korean syllable.
+   - A cut between two marks doesn't win over another word, even one that it would be mended to. It's
+     then a mistake like any other: one is refused, but two can pass the check.
+2. **A mistake is noticed.** If I drop a word, repeat one or swap two neighbors, the code is refused.
+   That includes the check word, and each way of typing in rule 1, within the same two limits. The
+   reader tells me where a word went missing, unless a word is in doubt, as it is if the pieces
+   around the missing one spell a listed word. Then I'm told of the doubt.
+3. **A mending is never a guess or a secret.** My misspelling is mended only when a single word is
+   closest, and never without my being told. A word that I typed right, in full or cut short, is
+   never reported as mended, unless it's cut between two marks and another word wins, as in rule 1.
+4. **Pieces are joined exactly.** A word that's read from two pieces is just what they spell together.
+5. **The words are easy to tell apart.** No two words in the lists start alike or are spelled nearly
+   alike, and all are from my vocabulary.
+6. **Both sides get the same lists** from the same vocabulary, whether or not it was saved with a
+   byte order mark.
+7. **Invisible characters don't count.** In what I type or paste, they never change the bytes, the
+   problem and its position, which words are mended, or the completions.
+8. **A comparison agrees with the reader.** Both find the same words in a text. I'm told of a match
+   exactly when the reader, given the same words and edits, returns my bytes, and I can't overlook
+   that a match was mended.
+9. **The slips are all that differs.** Putting them right gives my code, and no shorter list would.
+   I'm told none for words that the reader accepts as another code.
+10. **No answer of a comparison spells out my code.** Only mendings hold words, and each comes from
+    what was heard alone.
 
 ## Other rules that a user would notice
 - The check word comes from the *same* list as the word before it. If it took the next turn, a code
