@@ -140,3 +140,21 @@ test "a code from slightly different lists is refused" {
   other = Codebook(english.words()[2..] + ["zzzqqq", "zzyxxx"])
   expect other.decode(english.encode([9])) fails :wrong_check_word
 }
+
+test "lists that differ slightly can still accept some of each other's codes" {
+  other = Codebook(english_words() + ["literal"])
+  expect other.words().has("literal") and not other.words().has("perfume")
+  expect english.words().has("perfume")
+
+  shared = "vibrant village violin volcano roadway"
+  expect english.decode(shared) == :exact([0xf0, 0xf1, 0xf2, 0xf3])
+  expect other.decode(shared) == :exact([0xf0, 0xf1, 0xf2, 0xf3])
+  expect other.decode("second zigzag vector enigma network") fails :no_check_word
+}
+
+test "a Tibetan word of two syllables is passed over, for the dot between them" {
+  (first, second) = ("\u{f56}\u{f7c}\u{f51}", "\u{f66}\u{f90}\u{f51}")
+  others = english.words()[..513]
+  expect Codebook(others + ["{first}\u{f0b}{second}"]) fails TooFewWords { found: 513 }
+  expect Codebook(others + ["{first}{second}"]).words().has("{first}{second}")
+}

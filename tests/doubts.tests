@@ -61,6 +61,22 @@ test "a piece that would be mended makes a doubt, and no mending" {
     == :slips([slip(:unclear, 2, 2)], [Mending { at: 1, typed: "absnet", word: "absent" }])
 }
 
+test "two runs in doubt aren't a repeat, though a split word and its whole are" {
+  coffee: List<u8> = [0xc0, 0xff, 0xee, 0x42]
+  text = "second sun set sun set zigzag vector enigma network"
+  expect english.decode(text) fails :word_in_doubt(1)
+  expect english.compare(coffee, text) == :slips([slip(:extra, 1, 1), slip(:extra, 1, 2)], [])
+  expect english.compare(coffee, "second zig zag zigzag vector enigma network")
+    == :slips([slip(:repeated, 2, 2)], [])
+}
+
+test "a comparison goes on past a doubt, which counts once in a mending's position" {
+  text = "second sun set vectro enigma soldier"
+  expect english.decode(text) fails :word_in_doubt(1)
+  expect english.compare([0xc0, 0xd0, 0xee, 0x42], text)
+    == :slips([slip(:unclear, 1, 1)], [Mending { at: 2, typed: "vectro", word: "vector" }])
+}
+
 test "two listed words in full are two words, even if they spell a third" {
   (first, second) = ("qqe", "\u{301}qq")
   vocabulary = english.words()[3..] + [first, second, "qq\u{e9}qq"]

@@ -61,6 +61,22 @@ test "a cut that several words have is ambiguous" {
   expect ending_in(words).decode("zq\u{301}") fails :ambiguous_word(0, named) and named == words
 }
 
+test "a cut that two words have is read as the one that it would be mended to" {
+  (typed, far, near) = ("zq\u{301}", "zq\u{323}\u{301}aaaa", "zq\u{331}\u{301}w")
+  book = ending_in([far, near])
+  expect book.encode([]) == near
+  expect book.completions(typed) == [far, near]
+  expect book.decode(typed, 2) == :exact([])
+  expect book.decode(typed, each(0, 1)) fails :ambiguous_word(0, named) and named == [far, near]
+}
+
+test "the first letters of several words are ambiguous, and a word that they cut is named too" {
+  words: List<Text> = ["q\u{301}aaaa", "q\u{301}bbbb", "q\u{323}\u{301}www"]
+  book = ending_in(words)
+  expect book.decode("q\u{301}") fails :ambiguous_word(0, named) and named == words
+  expect book.completions("q\u{301}") == words
+}
+
 test "a word may also be typed as two there" {
   expect ending_in([burmese]).decode("{start_of(burmese, 6)} \u{1037}", each(0, 2)) == :exact([])
 }

@@ -45,6 +45,13 @@ test "a word that's mended into the wrong one is caught" {
   expect english.decode("second zigzag vextex enigma network") fails :wrong_check_word
 }
 
+test "one ordinary word can be mended into the code for no bytes" {
+  mendings: List<Mending> = [Mending { at: 0, typed: "combine", word: "zombie" }]
+  expect english.decode("combine") == :mended([], mendings)
+  expect english.compare(coffee, "combine") == :another_code(mendings)
+  expect english.decode("combine", 1) fails :unknown_word(0)
+}
+
 test "a very long word is unknown" {
   expect english.decode("z".repeat(100_000)) fails :unknown_word(0)
 }
