@@ -1,23 +1,23 @@
 import spoken { Codebook, Separation, TooFewWords }
-import ./helpers { ShortCode, english, english_words }
+import ./helpers { ShortCode, coffee, english, english_words }
 
 test "the lists and the format stay as they are, so that old codes can be read" {
   expect english.encode([]) == "zombie"
   expect english.encode([0, 0, 0]) == "ability absent ability beggar"
-  expect english.encode([0xc0, 0xff, 0xee, 0x42]) == "second zigzag vector enigma network"
+  expect english.encode(coffee) == "second zigzag vector enigma network"
 }
 
 // Any other word in the lists would almost surely change the check word.
 test "so do those for another separation" {
   book = Codebook(english_words(), Separation { opening_size: 4, min_distance: 2 })
-  expect book.encode([0xc0, 0xff, 0xee, 0x42]) == "second zipper vector engine gerbil"
+  expect book.encode(coffee) == "second zipper vector engine gerbil"
 }
 
 test "and those for another script" {
   letters = "абвгдежзиклмнопрстуфхцчшэюя".char_list()
   vocabulary = letters.flat_map(a => letters.map(b => "{a}{b}ёжß"))
   book = Codebook(vocabulary, Separation { opening_size: 2, min_distance: 1 })
-  expect book.encode([0xc0, 0xff, 0xee, 0x42]) == "хаёжß ячёжß эюёжß жюёжß уяёжß"
+  expect book.encode(coffee) == "хаёжß ячёжß эюёжß жюёжß уяёжß"
 }
 
 test "every byte has its own word in each list" {

@@ -1,9 +1,5 @@
-import spoken { Comparison, Mending, Slip, SlipKind }
-import ./helpers { ShortCode, english }
-
-const coffee: List<u8> = [0xc0, 0xff, 0xee, 0x42]  // second zigzag vector enigma network
-
-fn slip(kind: SlipKind, my_at: Size, heard_at: Size) -> Slip { Slip { kind, my_at, heard_at } }
+import spoken { Comparison, Mending }
+import ./helpers { ShortCode, coffee, english, slip }
 
 test "my code is a match, in any case or cut short" {
   expect english.compare(coffee, "SEC-ZIG-VEC-ENI-NET") == :exact_match

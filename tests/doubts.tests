@@ -1,9 +1,7 @@
 // Some texts can't say where their words end.
 import random
-import spoken { Codebook, Mending, Problem, Separation, Slip, SlipKind }
-import ./helpers { crowded_book, english, outcome }
-
-fn slip(kind: SlipKind, my_at: Size, heard_at: Size) -> Slip { Slip { kind, my_at, heard_at } }
+import spoken { Codebook, Mending, Problem, Separation }
+import ./helpers { coffee, crowded_book, english, outcome, slip }
 
 test "a right code with two words split isn't read as other bytes" {
   longer: List<u8> = [0xc0, 0xa6, 0xa5, 0x98, 0x7e]
@@ -62,7 +60,6 @@ test "a piece that would be mended makes a doubt, and no mending" {
 }
 
 test "two runs in doubt aren't a repeat, though a split word and its whole are" {
-  coffee: List<u8> = [0xc0, 0xff, 0xee, 0x42]
   text = "second sun set sun set zigzag vector enigma network"
   expect english.decode(text) fails :word_in_doubt(1)
   expect english.compare(coffee, text) == :slips([slip(:extra, 1, 1), slip(:extra, 1, 2)], [])

@@ -1,5 +1,6 @@
+// What the other tests share.
 import random
-import spoken { Codebook, Problem, Reading, Separation }
+import spoken { Codebook, Problem, Reading, Separation, Slip, SlipKind }
 import unicode
 
 const vocabulary: Str = embed "../demo/vocabulary.txt"
@@ -7,6 +8,19 @@ const vocabulary: Str = embed "../demo/vocabulary.txt"
 pub fn english_words() -> List<Str> { vocabulary.words().list() }
 
 pub const english: Codebook = Codebook(english_words()) catch e { panic("{e}") }
+
+// In the English lists, its code is "second zigzag vector enigma network".
+pub const coffee: List<u8> = [0xc0, 0xff, 0xee, 0x42]
+
+// Each word is two letters, which take four bytes, and then "ός".
+pub fn greek_words() -> List<Text> {
+  letters = "αβγδεζηθικλμνξοπρστυφχψω".char_list()
+  letters.flat_map(a => letters.map(b => "{a}{b}ός"))
+}
+
+pub fn greek_book() -> Codebook {
+  Codebook(greek_words(), Separation { opening_size: 2, min_distance: 1 })
+}
 
 // In these lists, many neighboring pieces happen to spell a word.
 pub fn crowded_book(edit rng: random.Rng) -> Codebook {
@@ -28,6 +42,8 @@ pub fn chars_with(property: Str) -> List<Char> {
 }
 
 pub const invisibles: List<Char> = chars_with("Default_Ignorable_Code_Point")
+
+pub fn slip(kind: SlipKind, my_at: Size, heard_at: Size) -> Slip { Slip { kind, my_at, heard_at } }
 
 pub type Outcome = accepted(Reading) | refused(Problem)
 

@@ -1,8 +1,8 @@
 // Someone who hears "zigzag" may well write "zig zag".
-import spoken { Codebook, Mending, Separation, Slip }
-import ./helpers { ShortCode, english, outcome, plain_outcome, plain_words }
-
-const coffee: List<u8> = [0xc0, 0xff, 0xee, 0x42]  // second zigzag vector enigma network
+import spoken { Mending }
+import ./helpers {
+  ShortCode, coffee, english, greek_book, outcome, plain_outcome, plain_words, slip,
+}
 
 // The bytes whose code starts with these words.
 fn bytes_for(words: Str) -> List<u8> {
@@ -47,9 +47,9 @@ test "and in a problem's" {
 test "and in a comparison's counts" {
   expect english.compare(coffee, "second zig zag") == :unfinished(2, [])
   expect english.compare(coffee, "second zig zag walnut enigma net work")
-    == :slips([Slip { kind: :wrong, my_at: 2, heard_at: 2 }], [])
+    == :slips([slip(:wrong, 2, 2)], [])
   expect english.compare(coffee, "second zig zag vector net work enigma")
-    == :slips([Slip { kind: :swapped, my_at: 3, heard_at: 3 }], [])
+    == :slips([slip(:swapped, 3, 3)], [])
 }
 
 test "an abbreviation, a misspelling or three pieces aren't joined" {
@@ -62,8 +62,7 @@ test "an abbreviation, a misspelling or three pieces aren't joined" {
 test "a list's entries aren't joined" {
   words = ["second", "zig", "zag", "vector", "enigma", "network"]
   expect english.decode_words(words) fails :unknown_word(2)
-  expect english.compare_words(coffee, words)
-    == :slips([Slip { kind: :extra, my_at: 2, heard_at: 2 }], [])
+  expect english.compare_words(coffee, words) == :slips([slip(:extra, 2, 2)], [])
 }
 
 test "a piece that could join either neighbor is in doubt" {
@@ -72,9 +71,7 @@ test "a piece that could join either neighbor is in doubt" {
 }
 
 test "pieces may be in any script, case or normal form" {
-  greek = "αβγδεζηθικλμνξοπρστυφχψω".char_list()
-  vocabulary = greek.flat_map(a => greek.map(b => "{a}{b}ός"))
-  book = Codebook(vocabulary, Separation { opening_size: 2, min_distance: 1 })
+  book = greek_book()
   text = "{book.encode([])[..4]}{each(" ός", " Ο\u{301}Σ", "ο \u{301}ς")}"
   expect book.decode(text, 0) == :exact([])
 }
@@ -93,7 +90,7 @@ test "a repeated abbreviation isn't taken for one word" {
   expect english.decode("second pom vector {check}") == :exact(bytes)
   expect english.decode("second pom pom vector {check}") fails :word_in_doubt(1)
   expect english.compare(bytes, "second pom pom vector {check}")
-    == :slips([Slip { kind: :unclear, my_at: 1, heard_at: 1 }], [])
+    == :slips([slip(:unclear, 1, 1)], [])
 }
 
 // Joined, one of these codes in 256 would pass the check with other bytes.

@@ -1,8 +1,8 @@
 // Normalizing can reorder the marks on a letter, so a word that's cut between two of them may not
 // begin with the same characters as the whole word does.
-import spoken { Codebook, Mending, Slip }
+import spoken { Codebook, Mending }
 import unicode
-import ./helpers { english }
+import ./helpers { english, slip }
 
 const burmese = "\u{1005}\u{101e}\u{1016}\u{103c}\u{1004}\u{103a}\u{1037}"
 const arabic = "\u{62a}\u{648}\u{642}\u{651}\u{64e}\u{639}"
@@ -39,19 +39,18 @@ test "so is a mark that's missing from an earlier letter" {
   expect book.decode("zzzqq\u{301}") is :mended(_, [_])
 }
 
-const wrong_word: List<Slip> = [Slip { kind: :wrong, my_at: 0, heard_at: 0 }]
-
 test "the first letters of another word are still read as that one, and both are offered" {
   words: List<Text> = ["zq\u{301}aaa", "zq\u{301}\u{323}www"]
   book = ending_in(words)
-  expect book.compare([], "zq\u{301}") == :slips(wrong_word, [])
+  expect book.compare([], "zq\u{301}") == :slips([slip(:wrong, 0, 0)], [])
   expect book.completions("zq\u{301}") == words
 }
 
 test "a misspelling of another word is still mended to that one, if the edits are allowed" {
   (typed, other, word) = ("zzzq\u{301}", "zyzq\u{301}", "zzzq\u{301}\u{323}www")
   book = ending_in([other, word])
-  expect book.compare([], typed) == :slips(wrong_word, [Mending { at: 0, typed, word: other }])
+  expect book.compare([], typed)
+    == :slips([slip(:wrong, 0, 0)], [Mending { at: 0, typed, word: other }])
   expect book.decode(typed, 0) == :exact([])
   expect book.completions(typed) == [word]
 }

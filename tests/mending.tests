@@ -1,8 +1,6 @@
 import random
 import spoken { Codebook, Mending, Separation }
-import ./helpers { english }
-
-const coffee: List<u8> = [0xc0, 0xff, 0xee, 0x42]
+import ./helpers { coffee, english }
 
 test "each mending is reported, as it was typed" {
   expect english.decode("Secnod zig vector enigma netwerks") == :mended(coffee, [

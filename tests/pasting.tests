@@ -1,8 +1,6 @@
 // Text that's copied from a message or a page can hold characters that nobody sees.
-import spoken { Codebook, Mending, Reading, Separation }
-import ./helpers { ShortCode, english, invisibles, outcome, plain_words }
-
-const coffee: List<u8> = [0xc0, 0xff, 0xee, 0x42]
+import spoken { Mending, Reading }
+import ./helpers { ShortCode, coffee, english, greek_book, invisibles, outcome, plain_words }
 
 test "a pasted code that looks right is exact" {
   text = each(
@@ -54,9 +52,7 @@ test "every invisible character is ignored, wherever it stands" {
 }
 
 test "one doesn't keep an accent from its letter" {
-  greek = "αβγδεζηθικλμνξοπρστυφχψω".char_list()
-  vocabulary = greek.flat_map(a => greek.map(b => "{a}{b}ός"))
-  book = Codebook(vocabulary, Separation { opening_size: 2, min_distance: 1 })
+  book = greek_book()
   word = book.encode([])
   for c in invisibles {
     expect book.decode("{word[..4]}ο{c}\u{301}ς", 0) == :exact([])

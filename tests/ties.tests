@@ -59,8 +59,8 @@ test "however the words are split or cut, a mistake isn't left for the check wor
         expect not could_pass(book, swapped)
       } else if could_pass(book, swapped) {
         // The last two are from one list, so the check word does catch this, if they're read right.
-        expect book.compare(bytes, swapped.join(" "), 0, 1) is :slips([slip], [])
-          and slip.kind == :swapped
+        expect book.compare(bytes, swapped.join(" "), 0, 1) is :slips([told], [])
+          and told.kind == :swapped
       }
     }
   }

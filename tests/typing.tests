@@ -1,5 +1,4 @@
-import spoken { Codebook, Separation }
-import ./helpers { ShortCode, english }
+import ./helpers { ShortCode, coffee, english, greek_book, greek_words }
 
 test "each word may be cut to three letters or more" (bytes: ShortCode, size: u8) {
   words = english.encode_words(bytes).map(word => word.first_bytes(3 + Int(size) % 6))
@@ -8,7 +7,7 @@ test "each word may be cut to three letters or more" (bytes: ShortCode, size: u8
 
 test "a shorter start will do if only one word has it" {
   expect english.decode("se-zi-ve-en-ne") fails :ambiguous_word(0, _)
-  expect english.decode("sec zi vec eni net") == :exact([0xc0, 0xff, 0xee, 0x42])
+  expect english.decode("sec zi vec eni net") == :exact(coffee)
   expect english.decode("sec z vec eni net") fails :ambiguous_word(1, candidates)
     and candidates == ["zenith", "zigzag", "zodiac", "zombie"]
 }
@@ -26,11 +25,9 @@ test "completions narrow as letters are typed" {
 }
 
 test "letters needn't be Latin, and are counted as letters and not as bytes" {
-  greek = "αβγδεζηθικλμνξοπρστυφχψω".char_list()
-  vocabulary = greek.flat_map(a => greek.map(b => "{a}{b}ός"))
-  book = Codebook(vocabulary, Separation { opening_size: 2, min_distance: 1 })
+  book = greek_book()
   words = book.encode_words([1, 2, 3])
-  expect words.all(word => vocabulary.has(word))
+  expect words.all(word => greek_words().has(word))
   expect book.decode_words(words.map(word => word[..4])) == :exact([1, 2, 3])
 
   // A final sigma is the same letter as a capital one, and an accent may be typed after its letter.
