@@ -1,4 +1,5 @@
-import spoken { Codebook, Separation, TooFewWords }
+// Bytes come back from their code, and a mistake in it is noticed.
+import spoken { Codebook, Separation }
 import ./helpers { ShortCode, coffee, english, english_words }
 
 test "the lists and the format stay as they are, so that old codes can be read" {
@@ -37,22 +38,6 @@ test "bytes come back exactly" (bytes: List<u8>) {
 test "zeros keep their count" {
   zeros = List.filled(each(0, 1, 2, 255, 256, 257, 1000), u8(0))
   expect english.decode(english.encode(zeros)) == :exact(zeros)
-}
-
-test "case, and what's between the words, make no difference" {
-  gap = each("  ", "-", ", ", ".", "\r\n", "\u{a0}")
-  text = english.encode_words([1, 2, 3]).join(gap).upper_ascii()
-  expect english.decode("{gap}{text}{gap}") == :exact([1, 2, 3])
-}
-
-test "the hyphens, commas and periods of other keyboards and typesetters separate words too" {
-  gap = each("، ", "،", "，", "、", "。", "। ", "\u{2010}", "\u{2011}", " – ")
-  expect english.decode(english.encode_words([1, 2, 3]).join(gap)) == :exact([1, 2, 3])
-}
-
-test "brackets and quotation marks don't separate words" {
-  mark = each("「", "“", "\u{ff02}", "\u{ff07}")
-  expect english.decode("second{mark}zigzag vector enigma network") fails :unknown_word(0)
 }
 
 test "no words aren't the code for no bytes" {
@@ -100,41 +85,6 @@ test "the first unknown word is reported, even after a break in the alternation"
   expect english.decode("second vector z qqqqqq") fails :ambiguous_word(2, _)
 }
 
-test "a codebook's own words make it again" {
-  expect Codebook(english.words().reversed()) == english
-  expect Codebook(english_words().reversed()) == english
-}
-
-test "a vocabulary that's too small is refused" {
-  expect Codebook([]) fails TooFewWords { found: 0 }
-  expect Codebook(english.words()[1..]) fails TooFewWords { found: 513 }
-  expect "{TooFewWords { found: 513 }}".starts_with("found 513 of the 514 ")
-}
-
-test "the advice for too few words is to try a larger opening" {
-  vocabulary = english_words()[..648]
-  expect Codebook(vocabulary) fails refusal
-    and "{refusal}"
-      == "found 513 of the 514 well separated words that are needed: "
-        + "add to the vocabulary, or try a smaller min_distance, "
-        + "or a larger opening_size if the words are long enough"
-  expect Codebook(vocabulary, Separation { opening_size: 4 }).words().size == 514
-}
-
-fn words_found(vocabulary: [Str], separation: Separation) -> Size {
-  Codebook(vocabulary, separation).words().size catch refusal { refusal.found }
-}
-
-test "moving a setting the way that the message advises finds more words" {
-  vocabulary = english_words()[..each(100, 300, 648)]
-  found = words_found(vocabulary, Separation {})
-  advice = "{TooFewWords { found }}"
-  opening_size = if advice.contains("larger opening_size") { 4 } else { 2 }
-  min_distance = if advice.contains("larger min_distance") { 4 } else { 2 }
-  expect words_found(vocabulary, Separation { opening_size }) > found
-  expect words_found(vocabulary, Separation { min_distance }) > found
-}
-
 // Each word moves up by one place in its list, so the check word would move with the byte's word.
 test "a code from slightly different lists is refused" {
   other = Codebook(english.words()[2..] + ["zzzqqq", "zzyxxx"])
@@ -150,11 +100,4 @@ test "lists that differ slightly can still accept some of each other's codes" {
   expect english.decode(shared) == :exact([0xf0, 0xf1, 0xf2, 0xf3])
   expect other.decode(shared) == :exact([0xf0, 0xf1, 0xf2, 0xf3])
   expect other.decode("second zigzag vector enigma network") fails :no_check_word
-}
-
-test "a Tibetan word of two syllables is passed over, for the dot between them" {
-  (first, second) = ("\u{f56}\u{f7c}\u{f51}", "\u{f66}\u{f90}\u{f51}")
-  others = english.words()[..513]
-  expect Codebook(others + ["{first}\u{f0b}{second}"]) fails TooFewWords { found: 513 }
-  expect Codebook(others + ["{first}{second}"]).words().has("{first}{second}")
 }

@@ -1,3 +1,4 @@
+// Comparing a code that I hear with the one that I hold.
 import spoken { Comparison, Mending }
 import ./helpers { ShortCode, coffee, english, slip }
 

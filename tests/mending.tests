@@ -1,3 +1,4 @@
+// A small misspelling is mended, and the mending is reported.
 import random
 import spoken { Codebook, Mending, Separation }
 import ./helpers { coffee, english }

@@ -1,3 +1,4 @@
+// A word may be cut short, in any case or script, and with any gap after it.
 import ./helpers { ShortCode, coffee, english, greek_book, greek_words }
 
 test "each word may be cut to three letters or more" (bytes: ShortCode, size: u8) {
@@ -33,4 +34,20 @@ test "letters needn't be Latin, and are counted as letters and not as bytes" {
   // A final sigma is the same letter as a capital one, and an accent may be typed after its letter.
   capitals = words.map(word => "{word[..4]}Ο\u{301}Σ")
   expect book.decode_words(capitals) == :exact([1, 2, 3])
+}
+
+test "case, and what's between the words, make no difference" {
+  gap = each("  ", "-", ", ", ".", "\r\n", "\u{a0}")
+  text = english.encode_words([1, 2, 3]).join(gap).upper_ascii()
+  expect english.decode("{gap}{text}{gap}") == :exact([1, 2, 3])
+}
+
+test "the hyphens, commas and periods of other keyboards and typesetters separate words too" {
+  gap = each("، ", "،", "，", "、", "。", "। ", "\u{2010}", "\u{2011}", " – ")
+  expect english.decode(english.encode_words([1, 2, 3]).join(gap)) == :exact([1, 2, 3])
+}
+
+test "brackets and quotation marks don't separate words" {
+  mark = each("「", "“", "\u{ff02}", "\u{ff07}")
+  expect english.decode("second{mark}zigzag vector enigma network") fails :unknown_word(0)
 }
