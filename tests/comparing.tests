@@ -1,6 +1,7 @@
 // Comparing a code that I hear with the one that I hold.
 import spoken { Comparison, Mending }
 import ./helpers { ShortCode, coffee, english, slip }
+import ./mishaps { FewDraws, Mishap, after_mishaps }
 
 test "my code is a match, in any case or cut short" {
   expect english.compare(coffee, "SEC-ZIG-VEC-ENI-NET") == :exact_match
@@ -112,37 +113,15 @@ test message {
   "appel ban cac dra eag"     => "the codes are too different"
 }
 
-type Mishap = drop | repeat | swap | replace | cut | misspell | garble | stop
-type Mishaps = List<(Mishap, u8)> where it.size <= 4
-
-fn after_mishaps(bytes: [u8], mishaps: Mishaps) -> List<Text> {
-  var words = english.encode_words(bytes)
-  for (mishap, draw) in mishaps {
-    if words.is_empty() { break }
-    at = Int(draw) % words.size
-    match mishap {
-      :drop => words.remove_range(at, at + 1)
-      :repeat => words.insert(at, words[at])
-      :swap => words.swap(at, (at + 1) % words.size)
-      :replace => words[at] = english.words()[draw]
-      :cut => words[at].truncate(Int(draw) % 5)
-      :misspell => words[at].insert(0, "x")
-      :garble => words[at] = "xxxxxx"
-      :stop => words.truncate(at)
-    }
-  }
-
-  words
-}
-
 test "it's a match or another code just when the reader says so" (
   bytes: ShortCode,
   other: ShortCode,
-  mishaps: Mishaps,
-  draw: u8,
+  draws: FewDraws,
+  limits: u8,
 ) {
-  (max_edits, max_slips) = (Int(draw) % 3, Int(draw) % 5)
-  words = after_mishaps(bytes, mishaps)
+  (max_edits, max_slips) = (Int(limits) % 3, Int(limits) % 5)
+  mishaps: List<Mishap> = [:drop, :repeat, :swap, :replace, :cut, :add_letter, :garble, :stop]
+  words = after_mishaps(bytes, mishaps, draws)
   for held in [bytes, other] {
     answer = english.compare_words(held, words, max_edits, max_slips)
     reading = english.decode_words(words, max_edits) catch _ {

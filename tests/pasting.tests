@@ -1,6 +1,7 @@
 // Text that's copied from a message or a page can hold characters that nobody sees.
 import spoken { Mending, Reading }
 import ./helpers { ShortCode, coffee, english, greek_book, invisibles, outcome, plain_words }
+import ./mishaps { FewDraws, after_mishaps }
 
 test "a pasted code that looks right is exact" {
   text = each(
@@ -66,26 +67,6 @@ test "other characters that are hard to see are still edits" {
     == :mended(coffee, [Mending { at: 0, typed, word: "second" }])
 }
 
-type Slip = skip(u8) | letter(u8) | space(u8) | cut_word(u8)
-type Slips = List<Slip> where it.size <= 4
-
-fn with_slips(code: Str, slips: [Slip]) -> Text {
-  var text = "{code}"
-  for slip in slips {
-    :skip(place) | :letter(place) | :space(place) | :cut_word(place) = slip
-    at = Int(place) % (text.size + 1)
-    (before, rest) = (text[..at], text[at..])
-    text = match slip {
-      :skip(_) => "{before}{rest[min(1, rest.size)..]}"
-      :letter(_) => "{before}x{rest}"
-      :space(_) => "{before} {rest}"
-      :cut_word(_) => "{before}{rest[rest.find_or_end(' ')..]}"
-    }
-  }
-
-  text
-}
-
 // Each stray is a place in the text, and which invisible character goes there.
 fn with_invisibles(text: Str, strays: [(u8, u16)]) -> Text {
   var chars = text.char_list()
@@ -104,12 +85,12 @@ fn quoting(reading: Reading, words: [Str]) -> Reading {
 
 test "invisible characters change no reading, problem or completion" (
   bytes: ShortCode,
-  slips: Slips,
+  draws: FewDraws,
   strays: List<(u8, u16)>,
   max_edits: u8,
 ) {
   limit = Int(max_edits) % 4
-  typed = with_slips(english.encode(bytes), slips)
+  typed = after_mishaps(bytes, [:drop_letter, :add_letter, :split, :merge, :cut], draws).join(" ")
   pasted = with_invisibles(typed, strays)
   (typed_list, pasted_list) = (typed.split(' ').list(), pasted.split(' ').list())
   pasted_pieces = pasted_list.filter(piece => not piece.chars.all(c => invisibles.has(c)))

@@ -4,6 +4,7 @@ import spoken { Codebook, Mending, Problem, Separation }
 import ./helpers {
   ShortCode, coffee, crowded_book, english, greek_book, outcome, plain_outcome, plain_words, slip,
 }
+import ./mishaps { ManyDraws, after_mishaps }
 
 // The bytes whose code starts with these words.
 fn bytes_for(words: Str) -> List<u8> {
@@ -231,12 +232,19 @@ test "if the words around a dropped one spell a word, that doubt is told in plac
   }
 }
 
-// The word whole, in two pieces, or cut to a start that no other word has.
-fn typed_right(book: Codebook, word: Str, edit rng: random.Rng) -> Text {
-  size = 1 + rng.below(word.size)
-  is_cut = rng.below(2) == 0 and book.completions(word[..size]).size == 1
-  if is_cut { word[..size] } else { "{word[..size]} {word[size..]}" }
+// Every right way to type a word, other than whole: in two pieces, or cut to a start that no other
+// word has.
+fn splits_and_cuts(book: Codebook, word: Str) -> List<Text> {
+  var ways = List<Text>()
+  for size in 1..word.size {
+    ways.push("{word[..size]} {word[size..]}")
+    if book.completions(word[..size]).size == 1 { ways.push(word[..size]) }
+  }
+
+  ways
 }
+
+fn one_of(ways: [Text], edit rng: random.Rng) -> Text { ways[rng.below(ways.size)] }
 
 // The positions of a code's words, and then the same with each drop, repeat and swap.
 fn orders(count: Size) -> List<List<Int>> {
@@ -258,7 +266,7 @@ test "words that are typed right are read as if they were whole, unless one is i
   for _ in 0..300 {
     bytes = List.filled_by(rng.below(6), _ => u8(rng.below(256)))
     whole = book.encode_words(bytes)
-    typed = whole.map(word => typed_right(book, word, edit rng))
+    typed = whole.map(word => one_of([word] + splits_and_cuts(book, word), edit rng))
     for n, order in orders(whole.size) {
       read = outcome(() => book.decode(order.map(at => typed[at]).join(" "), max_edits))
       if read is :refused(:word_in_doubt(_)) { continue }
@@ -269,11 +277,6 @@ test "words that are typed right are read as if they were whole, unless one is i
   }
 
   expect accepted > 150
-}
-
-fn typed_somehow(word: Str, edit rng: random.Rng) -> Text {
-  at = rng.below(4)
-  if at == 0 { word[..3] } else { "{word[..at]} {word[at..]}" }
 }
 
 // With other words before them, words that only fail the check could pass it.
@@ -287,7 +290,7 @@ test "however the words are split or cut, a mistake isn't left for the check wor
   book = crowded_book(edit rng)
   for _ in 0..10_000 {
     bytes = List.filled_by(5, _ => u8(rng.below(256)))
-    words = book.encode_words(bytes).map(word => typed_somehow(word, edit rng))
+    words = book.encode_words(bytes).map(word => one_of(splits_and_cuts(book, word), edit rng))
     if outcome(() => book.decode(words.join(" "), 0)) != :accepted(:exact(bytes)) { continue }
     accepted += 1
     for at in 0..words.size {
@@ -322,33 +325,14 @@ test "every word is read, wherever it's split, unless both pieces are words" {
   }
 }
 
-type Mishap = split | cut | misspell | repeat | drop
-type Mishaps = List<(Mishap, u8, u8)> where it.size <= 8
-
 test "the reader and the comparison both find the words that a plain model does" (
   bytes: ShortCode,
-  mishaps: Mishaps,
-  draw: u8,
+  draws: ManyDraws,
+  limit: u8,
 ) {
-  var pieces = english.encode_words(bytes)
-  for (mishap, which, place) in mishaps {
-    if pieces.is_empty() { break }
-    at = Int(which) % pieces.size
-    size = 1 + Int(place) % pieces[at].size
-    (start, rest) = ("{pieces[at][..size]}", "{pieces[at][size..]}")
-    match mishap {
-      :split => if not rest.is_empty() {
-        pieces[at] = start
-        pieces.insert(at + 1, rest)
-      }
-      :cut => pieces[at] = start
-      :misspell => pieces[at] = "{start}x{rest}"
-      :repeat => pieces.insert(at, pieces[at])
-      :drop => pieces.remove_range(at, at + 1)
-    }
-  }
-
-  (text, max_edits) = (pieces.join(" "), Int(draw) % 3)
+  typed = after_mishaps(bytes, [:split, :cut, :add_letter, :repeat, :drop], draws)
+  pieces = typed.filter(piece => not piece.is_empty())
+  (text, max_edits) = (pieces.join(" "), Int(limit) % 3)
   words = plain_words(pieces, max_edits)
   expect outcome(() => english.decode(text, max_edits)) == plain_outcome(words, max_edits)
   expect english.compare(bytes, text, max_edits, 99)
