@@ -46,7 +46,7 @@ fn within(word: Str, limit: Int) -> Map<Text, Int> {
   reached
 }
 
-test "it agrees with trying every edit, for all words of up to five letters from abc" {
+test "the distance agrees with trying every edit, for all words of up to five letters from abc" {
   words = within("", 5).keys()
   expect words.size == 364
   for a in words {

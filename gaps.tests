@@ -13,7 +13,7 @@ test pieces {
   "it's a/b;c_d"               => "it's|a/b;c_d"
 }
 
-test "it agrees with the library's splitter" (text: Text) {
+test "a text is split just as the library's splitter would split it" (text: Text) {
   parts = unicode.split_where(text, is_gap)
   expect split(text) == parts.filter(word => word.chars.any(c => not invisibles.has(c)))
 }

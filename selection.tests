@@ -83,7 +83,7 @@ test "the vocabulary's order, repeats and case make no difference" (words: List<
 
 type Small = Int where 1 <= it <= 5
 
-test "nor do they at any separation, and the picked words are picked again" (
+test "at any separation, order, repeats and case make no difference, and the picks stay" (
   words: List<List<Letter>>,
   opening_size: Small,
   min_distance: Small,

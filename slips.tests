@@ -78,7 +78,7 @@ fn all_codes(letters: Str, max_size: Size) -> List<Text> {
   codes
 }
 
-test "it agrees with the model for all codes of up to four words from three" {
+test "the slips agree with the model for all codes of up to four words from three" {
   set_time_limit(120s)
   for mine in all_codes("abc", 4) {
     for heard in all_codes("abc?", 4) { expect agrees_with_model(mine, heard) }
@@ -91,7 +91,7 @@ fn drawn(draws: Draws, letters: Str) -> Text {
   draws.map(draw => letters[Int(draw) % letters.size]).utf8_lossy()
 }
 
-test "and for longer ones" (mine: Draws, heard: Draws) {
+test "the slips agree with the model for longer codes" (mine: Draws, heard: Draws) {
   expect agrees_with_model(drawn(mine, "abc"), drawn(heard, "abc?"))
   expect agrees_with_model(drawn(mine, "ab"), drawn(heard, "ab"))
 }

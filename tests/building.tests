@@ -57,7 +57,7 @@ test "a byte order mark around an entry doesn't change the codebook" {
   expect Codebook(with_ability_as(entry, english_words())) == english
 }
 
-test "an entry with a mark inside it, or with another invisible character, is passed over" {
+test "an entry with a byte order mark inside it, or another invisible character, is passed over" {
   entry = each("\u{200e}ability", "abi\u{feff}lity")
   expect Codebook(with_ability_as(entry, english.words())) fails TooFewWords { found: 513 }
 }

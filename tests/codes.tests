@@ -9,12 +9,12 @@ test "the lists and the format stay as they are, so that old codes can be read" 
 }
 
 // Any other word in the lists would almost surely change the check word.
-test "so do those for another separation" {
+test "the lists for another separation stay as they are" {
   book = Codebook(english_words(), Separation { opening_size: 4, min_distance: 2 })
   expect book.encode(coffee) == "second zipper vector engine gerbil"
 }
 
-test "and those for another script" {
+test "the lists for another script stay as they are" {
   letters = "абвгдежзиклмнопрстуфхцчшэюя".char_list()
   vocabulary = letters.flat_map(a => letters.map(b => "{a}{b}ёжß"))
   book = Codebook(vocabulary, Separation { opening_size: 2, min_distance: 1 })
@@ -65,7 +65,7 @@ test "the message says where a word went missing" {
   expect "{spoken.Problem.broken_alternation(2)}".starts_with("the alternation breaks at word 3:")
 }
 
-test "mistakes are noticed in a text of abbreviations and misspellings too" {
+test "mistakes are noticed in a text of abbreviations and misspellings" {
   expect english.decode("sec-zigzga-vec-enigam-net") is :mended(_, _)
   expect english.decode("sec-vec-enigam-net") fails :broken_alternation(1)
   expect english.decode("sec-zigzga-zig-vec-enigam-net") fails :broken_alternation(2)
@@ -73,7 +73,7 @@ test "mistakes are noticed in a text of abbreviations and misspellings too" {
   expect english.decode("sec-zigzga-vec-net-enigam") fails :wrong_check_word
 }
 
-test "a stranger's word is placed" {
+test "an unknown word's position is reported" {
   var words = english.encode_words([1, 2, 3])
   words[1] = "qqqqqq"
   expect english.decode_words(words) fails :unknown_word(1)

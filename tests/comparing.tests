@@ -113,7 +113,7 @@ test message {
   "appel ban cac dra eag"     => "the codes are too different"
 }
 
-test "it's a match or another code just when the reader says so" (
+test "the answer is a match or another code just when the reader says so" (
   bytes: ShortCode,
   other: ShortCode,
   draws: FewDraws,

@@ -34,19 +34,19 @@ test "an accent that makes one character with its letter is still an edit if it'
   expect book.completions(typed).is_empty()
 }
 
-test "so is a mark that's missing from an earlier letter" {
+test "a mark that's missing from an earlier letter is an edit" {
   book = ending_in(["zzzq\u{323}q\u{301}"])
   expect book.decode("zzzqq\u{301}") is :mended(_, [_])
 }
 
-test "the first letters of another word are still read as that one, and both are offered" {
+test "a cut that's the first letters of another word is read as that one, and both are offered" {
   words: List<Text> = ["zq\u{301}aaa", "zq\u{301}\u{323}www"]
   book = ending_in(words)
   expect book.compare([], "zq\u{301}") == :slips([slip(:wrong, 0, 0)], [])
   expect book.completions("zq\u{301}") == words
 }
 
-test "a misspelling of another word is still mended to that one, if the edits are allowed" {
+test "a cut that's a misspelling of another word is mended to that one, if edits are allowed" {
   (typed, other, word) = ("zzzq\u{301}", "zyzq\u{301}", "zzzq\u{301}\u{323}www")
   book = ending_in([other, word])
   expect book.compare([], typed)
@@ -76,7 +76,7 @@ test "the first letters of several words are ambiguous, and a word that they cut
   expect book.completions("q\u{301}") == words
 }
 
-test "a word may also be typed as two there" {
+test "a word may be typed as two pieces that part between two marks" {
   expect ending_in([burmese]).decode("{start_of(burmese, 6)} \u{1037}", each(0, 2)) == :exact([])
 }
 
@@ -85,11 +85,11 @@ const marks: List<Char> = "\u{301}\u{308}\u{323}\u{5b7}\u{5bc}\u{64e}\u{651}\u{9
 
 type Draws = List<u8> where it.size <= 4
 
-fn orders(chars: [Char]) -> List<Text> {
+fn permutations(chars: [Char]) -> List<Text> {
   if chars.is_empty() { return [""] }
   var found = List<Text>()
   for at, first in chars {
-    found.append(orders(chars[..at] + chars[at + 1..]).map(rest => "{first}{rest}"))
+    found.append(permutations(chars[..at] + chars[at + 1..]).map(rest => "{first}{rest}"))
   }
 
   found
@@ -97,8 +97,8 @@ fn orders(chars: [Char]) -> List<Text> {
 
 test "a word's starts are just those of the ways to type it" (draws: Draws, is_last: Bool) {
   ending = if is_last { "" } else { "q\u{323}\u{301}" }
-  spellings =
-    orders(draws.map(draw => marks[Int(draw) % marks.size])).map(order => "zzzq{order}{ending}")
+  spellings = permutations(draws.map(draw => marks[Int(draw) % marks.size]))
+    .map(order => "zzzq{order}{ending}")
   word = spellings[0]
   book = ending_in([word])
   right = spellings.filter(spelling => unicode.nfd(spelling) == unicode.nfd(word))

@@ -55,7 +55,7 @@ test "a very long word is unknown" {
   expect english.decode("z".repeat(100_000)) fails :unknown_word(0)
 }
 
-test "and it's refused promptly, even if the caller allows any number of edits" {
+test "a very long word is refused promptly, even if the caller allows any number of edits" {
   expect english.decode("c0ffee42".repeat(20_000), 1_000_000) fails :unknown_word(0)
 }
 

@@ -52,7 +52,7 @@ test "every invisible character is ignored, wherever it stands" {
   }
 }
 
-test "one doesn't keep an accent from its letter" {
+test "an invisible character doesn't keep an accent from its letter" {
   book = greek_book()
   word = book.encode([])
   for c in invisibles {
@@ -60,8 +60,8 @@ test "one doesn't keep an accent from its letter" {
   }
 }
 
-// These are a control, a format character and a blank symbol, which Unicode doesn't call ignorable.
-test "other characters that are hard to see are still edits" {
+// These are a control, a format character and a blank symbol.
+test "a character that's hard to see, but that Unicode doesn't call ignorable, is an edit" {
   typed = "sec{each('\u{1}', '\u{600}', '\u{2800}')}ond"
   expect english.decode("{typed} zig vec eni net")
     == :mended(coffee, [Mending { at: 0, typed, word: "second" }])

@@ -26,7 +26,7 @@ test "two pieces that spell a word are that word, and no mending" {
   expect english.compare(coffee, text, max_edits) == :exact_match
 }
 
-test "neither piece need be a word" {
+test "two pieces are joined even if neither is a word" {
   expect english.decode("up date week end lounge") == :exact([0xe7, 0xf7])
   expect english.compare(coffee, "up date week end lounge") == :another_code([])
 }
@@ -42,13 +42,13 @@ test "a joined word counts once in a mending's position" {
   expect english.compare(coffee, text) == :mended_match(mendings)
 }
 
-test "and in a problem's" {
+test "a joined word counts once in a problem's position" {
   expect english.decode("second zig zag enigma net work") fails :broken_alternation(2)
   expect english.decode("second zig zag vectex enigma net work") fails :ambiguous_word(2, words)
     and words == ["vector", "vortex"]
 }
 
-test "and in a comparison's counts" {
+test "a joined word counts once in a comparison's counts" {
   expect english.compare(coffee, "second zig zag") == :unfinished(2, [])
   expect english.compare(coffee, "second zig zag walnut enigma net work")
     == :slips([slip(:wrong, 2, 2)], [])
@@ -141,7 +141,7 @@ test "a run of more than two pieces is one word in doubt, however it could be gr
   expect english.compare([], "{run} {rest}") == english.compare([], "qqqqqq {rest}")
 }
 
-test "so it is if the two readings have different counts of words" {
+test "a long run is in doubt even if its groupings have different counts of words" {
   book = Codebook(english.words()[1..] + ["bebo"], Separation { min_distance: 1 })
 
   // It's microbe and boxcar, or else microbe, bebo and a misspelled boxcar.
@@ -247,7 +247,7 @@ fn splits_and_cuts(book: Codebook, word: Str) -> List<Text> {
 fn one_of(ways: [Text], edit rng: random.Rng) -> Text { ways[rng.below(ways.size)] }
 
 // The positions of a code's words, and then the same with each drop, repeat and swap.
-fn orders(count: Size) -> List<List<Int>> {
+fn right_and_wrong_orders(count: Size) -> List<List<Int>> {
   right = List.filled_by(count, at => Int(at))
   var found: List<List<Int>> = [right]
   for at in 0..count {
@@ -267,7 +267,7 @@ test "words that are typed right are read as if they were whole, unless one is i
     bytes = List.filled_by(rng.below(6), _ => u8(rng.below(256)))
     whole = book.encode_words(bytes)
     typed = whole.map(word => one_of([word] + splits_and_cuts(book, word), edit rng))
-    for n, order in orders(whole.size) {
+    for n, order in right_and_wrong_orders(whole.size) {
       read = outcome(() => book.decode(order.map(at => typed[at]).join(" "), max_edits))
       if read is :refused(:word_in_doubt(_)) { continue }
       expect read == outcome(() => book.decode_words(order.map(at => whole[at]), max_edits))

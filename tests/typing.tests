@@ -42,7 +42,7 @@ test "case, and what's between the words, make no difference" {
   expect english.decode("{gap}{text}{gap}") == :exact([1, 2, 3])
 }
 
-test "the hyphens, commas and periods of other keyboards and typesetters separate words too" {
+test "the hyphens, commas and periods of other keyboards and typesetters separate words" {
   gap = each("، ", "،", "，", "、", "。", "। ", "\u{2010}", "\u{2011}", " – ")
   expect english.decode(english.encode_words([1, 2, 3]).join(gap)) == :exact([1, 2, 3])
 }
