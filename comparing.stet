@@ -66,8 +66,7 @@ pub fn Codebook.compare_words(
   spec mended = @hear(words, max_edits).1
 
   claim (result is :exact_match | :mended_match(_)) == @reads_as(words, code, max_edits)
-  claim (result is :another_code(_))
-    == (@bytes_spelled_by(symbols) is some(other) and other != bytes)
+  claim (result is :another_code(_)) == (@accepted_bytes(symbols) is some(other) and other != bytes)
   claim (result is :unfinished(_, _))
     == (words.size < code.size and @reads_as(words, code[..words.size], max_edits))
 
@@ -89,8 +88,8 @@ pub fn Codebook.compare_words(
     hearing_is_reading(self, words, heard, code[..words.size], max_edits)
   }
 
-  if @bytes_spelled_by(heard) is some(spelled) {
-    if spelled != bytes { return :another_code(mendings) }
+  if @accepted_bytes(heard) is some(accepted) {
+    if accepted != bytes { return :another_code(mendings) }
     return if mendings.is_empty() { :exact_match } else { :mended_match(mendings) }
   }
 
@@ -120,7 +119,7 @@ fn Codebook.hear(self, words: [Str], max_edits: Size) -> (List<Symbol?>, List<Me
 }
 
 // The bytes that the reader would return, or none if it would refuse the words.
-fn Codebook.bytes_spelled_by(self, heard: [Symbol?]) -> List<u8>? {
+fn Codebook.accepted_bytes(self, heard: [Symbol?]) -> List<u8>? {
   claim if result is some(bytes) {
     any code: List<Symbol> {
       slips.are_same(code, heard) and frame.is_code(code, @seed, bytes)

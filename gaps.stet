@@ -7,7 +7,7 @@ import unicode
 pub fn is_gap(c: Char) -> Bool {
   if c.is_space() { return true }
 
-  // The rest of ASCII's punctuation is left in the word, to be mended as a slip of the finger.
+  // The rest of ASCII's punctuation is left in the word, to be mended as a misspelling.
   if Int(c) < 128 { return c is '-' | ',' | '.' }
 
   // Unicode has no category for just commas and periods, and files them under other punctuation.

@@ -29,10 +29,10 @@ internal fn Codebook.words_in(self, text: Str, max_edits: Size) -> List<Str?> {
       words.size == at and every other, word in words { word == pieces[other] }
     }
 
-    if at > 0 and @spelled_by(pieces[at - 1], piece) is some(index) {
+    if at > 0 and @index_of_joined(pieces[at - 1], piece) is some(index) {
       is_in_doubt = at - start > 1
-        or (@stands_alone(pieces[at - 1], max_edits, edit known)
-          and @stands_alone(piece, max_edits, edit known))
+        or (@is_readable_cached(pieces[at - 1], max_edits, edit known)
+          and @is_readable_cached(piece, max_edits, edit known))
       words[words.size - 1] = if is_in_doubt { none } else { @entries[index].spelling }
     } else {
       words.push(piece)
@@ -51,46 +51,45 @@ internal fn with_blanks(words: [Str?]) -> List<Str> {
 }
 
 // The index of the word that two pieces spell in full.
-fn Codebook.spelled_by(self, first: Str, second: Str) -> Size? {
+fn Codebook.index_of_joined(self, first: Str, second: Str) -> Size? {
   claim (result is not none) == @are_linked(first, second)
   claim if result is some(index) {
-    index < @entries.size and @spell(first, second, @entries[index])
+    index < @entries.size and @join_into(first, second, @entries[index])
   }
 
-  index = try @indexes.get(letters_together(first, second))
+  index = try @index_by_letters.get(letters_together(first, second))
 
   // Two listed words can spell a third, if one begins with an accent for the other's last letter.
-  if @indexes.has(letters_of(first)) and @indexes.has(letters_of(second)) { return none }
+  if @index_by_letters.has(letters_of(first)) and @index_by_letters.has(letters_of(second)) {
+    return none
+  }
+
   index
 }
 
 fn letters_together(first: Str, second: Str) -> List<Char> { letters_of(first + second) }
 
 // Whether the reader would take this piece for a word, on its own.
-fn Codebook.stands_alone(
+fn Codebook.is_readable_cached(
   self,
   piece: Str,
   max_edits: Size,
   edit known: Map<List<Char>, Bool>,
 ) -> Bool {
   claim if @is_remembered(old known, max_edits) {
-    @is_remembered(known, max_edits) and result == @is_word(letters_of(piece), max_edits)
+    @is_remembered(known, max_edits) and result == @is_readable(letters_of(piece), max_edits)
   }
 
   letters = letters_of(piece)
-  known.get_or_insert_by(letters, () => @is_read(letters, max_edits))
-}
-
-fn Codebook.is_read(self, letters: [Char], max_edits: Size) -> Bool {
-  claim result == @is_word(letters, max_edits)
-
-  lookup.find(@entries, letters, max_edits) is :start_of(_) | :closest(_)
+  known.get_or_insert_by(letters, () => {
+    lookup.find(@entries, letters, max_edits) is :start_of(_) | :closest(_)
+  })
 }
 
 // The claims are written in these terms.
 
 // The reader would take these letters for a word, on their own.
-internal spec fn Codebook.is_word(self, letters: [Char], max_edits: Size) -> Bool {
+internal spec fn Codebook.is_readable(self, letters: [Char], max_edits: Size) -> Bool {
   any index in 0..@entries.size { lookup.means(@entries, letters, index, max_edits) }
 }
 
@@ -99,14 +98,14 @@ internal spec fn Codebook.is_listed(self, piece: Str) -> Bool {
 }
 
 // The two pieces spell that word, exactly and in full, and aren't both listed words themselves.
-internal spec fn Codebook.spell(self, first: Str, second: Str, word: Word) -> Bool {
+internal spec fn Codebook.join_into(self, first: Str, second: Str, word: Word) -> Bool {
   word.letters == letters_together(first, second) and not (@is_listed(first) and @is_listed(second))
 }
 
 internal spec fn Codebook.are_linked(self, first: Str, second: Str) -> Bool {
   opaque
 
-  any word in @entries { @spell(first, second, word) }
+  any word in @entries { @join_into(first, second, word) }
 }
 
 // Where the run begins that has the piece at `at`.
@@ -135,18 +134,18 @@ spec fn Codebook.are_made_of(
 
   if words.size == 0 or not 0 < count <= pieces.size { return words.size == 0 and count == 0 }
   start = @run_start(pieces, count - 1)
-  @is_word_for(words[words.size - 1], pieces[start..count], max_edits)
+  @is_word_of_run(words[words.size - 1], pieces[start..count], max_edits)
     and @are_made_of(words[..words.size - 1], pieces, start, max_edits)
 }
 
-spec fn Codebook.is_word_for(self, found: Str?, run: [Str], max_edits: Size) -> Bool {
+spec fn Codebook.is_word_of_run(self, found: Str?, run: [Str], max_edits: Size) -> Bool {
   if run.size == 1 { return found == run[0] }
   if run.size != 2 { return found is none }
-  if @is_word(letters_of(run[0]), max_edits) and @is_word(letters_of(run[1]), max_edits) {
+  if @is_readable(letters_of(run[0]), max_edits) and @is_readable(letters_of(run[1]), max_edits) {
     return found is none
   }
 
-  any word in @entries { found == word.spelling and @spell(run[0], run[1], word) }
+  any word in @entries { found == word.spelling and @join_into(run[0], run[1], word) }
 }
 
 // The pieces are the words that were meant, in order. Each word is one piece that's read as it,
@@ -177,7 +176,7 @@ spec fn Codebook.uses_up(
   (@is_read_as(pieces[count - 1], last, max_edits)
       and @uses_up(others, pieces, count - 1, max_edits))
     or (count >= 2
-      and @spell(pieces[count - 2], pieces[count - 1], @word_for(last))
+      and @join_into(pieces[count - 2], pieces[count - 1], @word_for(last))
       and @uses_up(others, pieces, count - 2, max_edits))
 }
 
@@ -186,5 +185,5 @@ spec fn Codebook.is_read_as(self, typed: Str, symbol: Symbol, max_edits: Size) -
 }
 
 spec fn Codebook.is_remembered(self, known: Map<List<Char>, Bool>, max_edits: Size) -> Bool {
-  every letters, answer in known { answer == @is_word(letters, max_edits) }
+  every letters, answer in known { answer == @is_readable(letters, max_edits) }
 }

@@ -83,10 +83,10 @@ fn nearest(words: [Word], typed: [Char], max_edits: Size) -> (List<Size>, Size) 
 }
 
 // Most of a word has to be right, or almost any two letters would be mended into a short one.
-fn is_small_slip(word: Word, edits: Size) -> Bool { 2 * edits < word.letters.size }
+fn is_small_misspelling(word: Word, edits: Size) -> Bool { 2 * edits < word.letters.size }
 
 // A cut between two marks counts like any other start, unless the letters as they stand mean
-// another word. Otherwise a word that's whole, or has one slip, could be mistaken for such a cut.
+// another word. Otherwise a word that's whole, or has one edit, could be mistaken for such a cut.
 pub fn find(words: [Word], typed: [Char], max_edits: Size) -> Found {
   claim match result {
     :start_of(index) => means(words, typed, index, max_edits) and is_start(words[index], typed)
@@ -156,10 +156,10 @@ fn find_by_letters(words: [Word], typed: [Char], max_edits: Size) -> Found {
   if starts.size == 1 { return :start_of(starts[0]) }
   if starts.size > 1 { return :several(starts) }
 
-  // No slip that's longer than every word is small, and counting that far is slow.
+  // A misspelling with more edits than any word has letters isn't small, and counting them is slow.
   longest = words.max_by(word => word.letters.size) else return :nothing
   (near, edits) = nearest(words, typed, min(max_edits, longest.letters.size))
-  if not near.any(index => is_small_slip(words[index], edits)) { return :nothing }
+  if not near.any(index => is_small_misspelling(words[index], edits)) { return :nothing }
   if near.size == 1 { :closest(near[0]) } else { :several(near) }
 }
 
@@ -192,7 +192,7 @@ pub spec fn is_only_closest(words: [Word], typed: [Char], index: Int) -> Bool {
   }
 }
 
-// It starts no word, and it's a small slip for at least one of the closest.
+// It starts no word, and it's a small misspelling of at least one of the closest.
 pub spec fn is_misspelling(words: [Word], typed: [Char], max_edits: Size) -> Bool {
   not starts_a_word(words, typed) and any word in words {
     is_closest(words, typed, word)
@@ -255,16 +255,16 @@ pub spec fn are_the_candidates(
     }
 }
 
-// The word is cut no shorter than its opening, or has fewer slips than half of `min_distance`.
+// The word is cut no shorter than its opening, or has fewer edits than half of `min_distance`.
 pub spec fn is_typed_well_enough(
   word: [Char],
   typed: [Char],
   separation: Separation,
   max_edits: Size,
 ) -> Bool {
-  slips = edit_count(word, typed)
+  count = edit_count(word, typed)
   (word.starts_with(typed) and typed.size >= separation.opening_size)
-    or (2 * slips < separation.min_distance and slips <= max_edits)
+    or (2 * count < separation.min_distance and count <= max_edits)
 }
 
 pub proof fn nothing_means_two_words(

@@ -24,12 +24,12 @@ test "a misspelling has to be small" {
   expect found("xx", 2) == :nothing
 }
 
-test "a tie is a tie, even if the slip is small for only one of the words" {
+test "a tie is a tie, even if the misspelling is small for only one of the words" {
   words = ["bird", "birch", "lamp"].map(word => Word(word))
   expect find(words, "birxx".char_list(), 2) == :several([0, 1])
 }
 
-test "a farther word isn't taken when the slip is too big for the closest" {
+test "a farther word isn't taken when the misspelling is too big for the closest" {
   words = ["lamp", "example"].map(word => Word(word))
   expect find(words, "campl".char_list(), 3) == :nothing
   expect find(words[1..], "campl".char_list(), 3) == :closest(0)

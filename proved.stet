@@ -24,8 +24,8 @@ pub fn read_text_unchanged(book: Codebook, bytes: [u8], max_edits: Size) -> spok
   book.decode(text, max_edits)
 }
 
-// Any of the words, or all of them, may be cut short or have a slip or so.
-pub proof fn abbreviations_and_slips_are_read(
+// Any of the words, or all of them, may be cut short or a little misspelled.
+pub proof fn abbreviations_and_misspellings_are_read(
   book: Codebook,
   bytes: List<u8>,
   typed: [Str],
@@ -121,7 +121,7 @@ pub fn swap_is_refused(book: Codebook, bytes: [u8], at: Size, max_edits: Size) -
   spec code = seal(book.seed, bytes)
   spec heard = code.with_item_at(at, code[at + 1]).with_item_at(at + 1, code[at])
   proof swapped_neighbors_are_noticed(book.seed, bytes, heard, at)
-  prove book.spells(words, heard)
+  prove book.are_whole_words(words, heard)
   _ = book.decode_words(words, max_edits) catch _ { return true }
   false
 }

@@ -125,20 +125,20 @@ fn is_spelled_apart(a: Word, b: Word, separation: Separation) -> Bool {
 
   proof edits.count_is_the_same_both_ways(a.letters, b.letters)
 
-  // After this many slips, a word is still closer to itself than to any other.
-  slips = (separation.min_distance - 1) / 2
+  // After this many edits, a word is still closer to itself than to any other.
+  max_edits = (separation.min_distance - 1) / 2
   distance(a.letters, b.letters, separation.min_distance - 1) is none
-    and not can_slip_into_start(a.letters, b.letters, slips)
-    and not can_slip_into_start(b.letters, a.letters, slips)
+    and not is_near_a_start(a.letters, b.letters, max_edits)
+    and not is_near_a_start(b.letters, a.letters, max_edits)
 }
 
-// "harp" and "carpet" are three edits apart, but one slip turns the first into an abbreviation of
+// "harp" and "carpet" are three edits apart, but one edit turns the first into an abbreviation of
 // the second.
-fn can_slip_into_start(word: [Char], other: [Char], slips: Size) -> Bool {
-  claim result == any size in 0..other.size + 1 { edit_count(word, other[..size]) <= slips }
+fn is_near_a_start(word: [Char], other: [Char], max_edits: Size) -> Bool {
+  claim result == any size in 0..other.size + 1 { edit_count(word, other[..size]) <= max_edits }
 
-  for size in max(word.size - slips, 0)..=min(word.size + slips, other.size) {
-    if distance(word, other[..size], slips) is not none { return true }
+  for size in max(word.size - max_edits, 0)..=min(word.size + max_edits, other.size) {
+    if distance(word, other[..size], max_edits) is not none { return true }
   }
 
   false

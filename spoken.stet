@@ -49,8 +49,8 @@ pub type Codebook {
   internal readonly entries: List<Word>,
   // This depends on the words, so that a code from other lists is unlikely to pass the check.
   internal readonly seed: u8,
-  // Each word's index, by its letters. Every two pieces of a text are looked up here.
-  indexes: Map<List<Char>, Size>,
+  // Every two neighboring pieces of a text are looked up here.
+  index_by_letters: Map<List<Char>, Size>,
 } where entries.size == word_count
   // A word that's typed in full can't be the start of another.
   claim every index, word in @entries {
@@ -60,7 +60,7 @@ pub type Codebook {
   // Nor can it be split in two when a text is read.
   claim every word in @entries { gaps.is_one_word(word.spelling) }
 
-  claim are_indexes_of(@indexes, @entries)
+  claim is_index_by_letters(@index_by_letters, @entries)
 
 Codebook is Equal
 
@@ -86,15 +86,15 @@ pub fn Codebook.new(vocabulary: [Str], separation: Separation = Separation {}) -
 
   var hash: u32 = 0
   for word in entries { hash = word.hash(hash) }
-  Codebook { indexes: indexes_of(entries), entries, seed: u8.wrap(hash) }
+  Codebook { index_by_letters: index_by_letters(entries), entries, seed: u8.wrap(hash) }
 }
 
-fn indexes_of(words: [Word]) -> Map<List<Char>, Size> {
-  claim are_indexes_of(result, words)
+fn index_by_letters(words: [Word]) -> Map<List<Char>, Size> {
+  claim is_index_by_letters(result, words)
 
-  var indexes = Map<List<Char>, Size>()
-  for index, word in words { indexes[word.letters] = index }
-  indexes
+  var map = Map<List<Char>, Size>()
+  for index, word in words { map[word.letters] = index }
+  map
 }
 
 // Returns the words of both lists, in order. As a vocabulary, with the same separation, they make
@@ -120,7 +120,7 @@ pub fn Codebook.encode(self, bytes: [u8]) -> Text { @encode_words(bytes).join(" 
 
 // Returns the same words as a list.
 pub fn Codebook.encode_words(self, bytes: [u8]) -> List<Text> {
-  claim @spells(result, frame.seal(@seed, bytes))
+  claim @are_whole_words(result, frame.seal(@seed, bytes))
 
   frame.seal(@seed, bytes).map(symbol => @spelling_of(symbol))
 }
@@ -136,7 +136,7 @@ pub fn Codebook.decode(self, text: Str, max_edits: Size = default_max_edits) -> 
 
   // Whole words are never in doubt.
   claim every bytes: List<u8> {
-    if @spells(gaps.split(text), frame.seal(@seed, bytes)) {
+    if @are_whole_words(gaps.split(text), frame.seal(@seed, bytes)) {
       succeeds and result is :exact(read) and read == bytes
     }
   }
@@ -169,7 +169,7 @@ pub fn Codebook.decode(self, text: Str, max_edits: Size = default_max_edits) -> 
   }
 
   prove every meant: List<Symbol> {
-    if @spells(gaps.split(text), meant) { @spells(with_blanks(words), meant) }
+    if @are_whole_words(gaps.split(text), meant) { @are_whole_words(with_blanks(words), meant) }
   } by {
     whole_words_stay_apart(self, gaps.split(text), meant)
   }
@@ -191,7 +191,7 @@ pub fn Codebook.decode_words(self, words: [Str], max_edits: Size = default_max_e
   }
 
   claim every bytes: List<u8> {
-    if @spells(words, frame.seal(@seed, bytes)) {
+    if @are_whole_words(words, frame.seal(@seed, bytes)) {
       succeeds and result is :exact(read) and read == bytes
     }
   }
@@ -224,7 +224,7 @@ pub fn Codebook.decode_words(self, words: [Str], max_edits: Size = default_max_e
 fn Codebook.recognize(self, words: [Str], max_edits: Size) -> (List<Symbol>, List<Mending>)
     fails Problem {
   claim every meant: List<Symbol> {
-    if @spells(words, meant) { succeeds and result.0 == meant and result.1.is_empty() }
+    if @are_whole_words(words, meant) { succeeds and result.0 == meant and result.1.is_empty() }
   }
 
   claim every meant: List<Symbol> {
@@ -278,13 +278,13 @@ fn Codebook.spellings_at(self, indexes: [Size]) -> List<Text> {
 
 // The claims above are written in these terms.
 
-spec fn are_indexes_of(indexes: Map<List<Char>, Size>, words: [Word]) -> Bool {
-  (every word in words { indexes.has(word.letters) })
-    and every letters, index in indexes { index < words.size and words[index].letters == letters }
+spec fn is_index_by_letters(map: Map<List<Char>, Size>, words: [Word]) -> Bool {
+  (every word in words { map.has(word.letters) })
+    and every letters, index in map { index < words.size and words[index].letters == letters }
 }
 
 // Whether these are the symbols' words, in full.
-internal spec fn Codebook.spells(self, words: [Str], symbols: [Symbol]) -> Bool {
+internal spec fn Codebook.are_whole_words(self, words: [Str], symbols: [Symbol]) -> Bool {
   words.size == symbols.size and every at, symbol in symbols {
     words[at] == @entries[2 * symbol.place + symbol.side].spelling
   }
@@ -348,8 +348,8 @@ spec fn Codebook.is_first_unread(self, words: [Str], at: Int, max_edits: Size) -
   opaque
 
   0 <= at < words.size
-    and not @is_word(letters_of(words[at]), max_edits)
-    and every earlier in 0..at { @is_word(letters_of(words[earlier]), max_edits) }
+    and not @is_readable(letters_of(words[at]), max_edits)
+    and every earlier in 0..at { @is_readable(letters_of(words[earlier]), max_edits) }
 }
 
 // A word is only called unknown if it could mean none, and ambiguous if it could mean each of those

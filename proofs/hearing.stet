@@ -17,10 +17,10 @@ internal proof fn heard_bytes_are_the_readers(book: Codebook, words: [Str], max_
   spec heard = book.hear(words, max_edits).0
 
   claim if book.decode_words(words, max_edits) returns reading {
-    book.bytes_spelled_by(heard) is some(bytes) and bytes == bytes_of(reading)
+    book.accepted_bytes(heard) is some(bytes) and bytes == bytes_of(reading)
   }
 
-  claim if book.decode_words(words, max_edits) fails _ { book.bytes_spelled_by(heard) is none }
+  claim if book.decode_words(words, max_edits) fails _ { book.accepted_bytes(heard) is none }
 
   if book.hear(words, max_edits) returns _ {
     prove every code: List<Symbol> {

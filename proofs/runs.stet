@@ -60,7 +60,7 @@ spec fn Codebook.agree_until_doubt(self, words: [Str?], meant: [Symbol], max_edi
 }
 
 proof fn a_blank_is_unknown(book: Codebook, max_edits: Size) {
-  claim letters_of("").size == 0 and not book.is_word(letters_of(""), max_edits)
+  claim letters_of("").size == 0 and not book.is_readable(letters_of(""), max_edits)
 }
 
 spec fn Codebook.are_meant_or_in_doubt(
@@ -93,7 +93,7 @@ proof fn words_are_as_meant_or_in_doubt(
 }
 
 proof fn whole_words_stay_apart(book: Codebook, pieces: [Str], meant: [Symbol]) {
-  require book.spells(pieces, meant)
+  require book.are_whole_words(pieces, meant)
 
   claim every at in 1..pieces.size { not book.are_linked(pieces[at - 1], pieces[at]) }
 }

@@ -57,9 +57,9 @@ pub fn outcome(decode: fn() -> Reading fails Problem) -> Outcome {
 pub fn plain_words(pieces: [Str], max_edits: Size) -> List<Text> {
   if pieces.is_empty() { return [] }
   var size = 1
-  while size < pieces.size and spell_a_word(pieces[size - 1], pieces[size]) { size += 1 }
+  while size < pieces.size and join_into_a_word(pieces[size - 1], pieces[size]) { size += 1 }
   run = pieces[..size]
-  is_in_doubt = size > 2 or (size == 2 and run.all(piece => is_read_alone(piece, max_edits)))
+  is_in_doubt = size > 2 or (size == 2 and run.all(piece => is_readable(piece, max_edits)))
   [if is_in_doubt { "" } else { run.join("") }] + plain_words(pieces[size..], max_edits)
 }
 
@@ -79,11 +79,11 @@ fn is_listed(text: Str) -> Bool {
   listed.has(Text.from_chars(text.chars.filter(c => not invisibles.has(c))).lower_ascii())
 }
 
-fn spell_a_word(first: Str, second: Str) -> Bool {
+fn join_into_a_word(first: Str, second: Str) -> Bool {
   is_listed(first + second) and not (is_listed(first) and is_listed(second))
 }
 
-fn is_read_alone(piece: Str, max_edits: Size) -> Bool {
+fn is_readable(piece: Str, max_edits: Size) -> Bool {
   read = outcome(() => english.decode_words([piece], max_edits))
   read is not :refused(:unknown_word(_) | :ambiguous_word(_, _))
 }

@@ -59,7 +59,7 @@ test "a very long word is refused promptly, even if the caller allows any number
   expect english.decode("c0ffee42".repeat(20_000), 1_000_000) fails :unknown_word(0)
 }
 
-fn slips(word: Str, letter: Char) -> List<Text> {
+fn one_edit_from(word: Str, letter: Char) -> List<Text> {
   var found = List<Text>()
   for at in 0..=word.size {
     (before, rest) = (word[..at], word[at..])
@@ -74,10 +74,10 @@ fn slips(word: Str, letter: Char) -> List<Text> {
   found
 }
 
-test "one slip in any word never stops it from being read" (byte: u8, letter: u8) {
+test "one edit in any word never stops it from being read" (byte: u8, letter: u8) {
   words = english.encode_words([byte, byte])
   for at, word in words {
-    for typed in slips(word, Char('a' + letter % 26)) {
+    for typed in one_edit_from(word, Char('a' + letter % 26)) {
       var heard = copy words
       heard[at] = typed
       expect english.decode_words(heard)
@@ -90,7 +90,7 @@ test "one slip in any word never stops it from being read" (byte: u8, letter: u8
   }
 }
 
-test "at a distance of five, every word can have two slips at once" {
+test "at a distance of five, every word can have two edits at once" {
   set_time_limit(120s)
   var rng = random.new(1)
   vocabulary =
@@ -101,7 +101,7 @@ test "at a distance of five, every word can have two slips at once" {
   var heard = book.encode_words(bytes)
   for edit typed in heard {
     for _ in 0..2 {
-      choices = slips(typed, Char('a' + u8(rng.below(26))))
+      choices = one_edit_from(typed, Char('a' + u8(rng.below(26))))
       typed = choices[rng.below(choices.size)]
     }
   }
