@@ -2,6 +2,9 @@
 //
 // It always searches both lists. If it tried only the list whose turn it is, then after a dropped
 // word it could find a likeness there, and hide the break.
+//
+// A *prefix* of a word is its first letters, just as they stand. A *start* is a prefix, or else the
+// word cut between two marks on one letter (see marks.stet).
 
 import ./edits { distance, edit_count }
 import ./marks
@@ -14,7 +17,53 @@ pub type Found =
   | several(List<Size>)
   | nothing
 
-// Returns the words that this starts, including those that it cuts between two marks.
+// The first of these readings that fits is the answer.
+//  1. It's a prefix of just one word.
+//  2. It's a prefix of none, and a small misspelling of the one that's closest.
+//  3. It's a start of one word, or of several.
+//  4. It's a small misspelling, and several words are closest.
+// A cut between two marks doesn't count until 3, or a word that's whole or has one edit could be
+// mistaken for such a cut of another.
+pub fn find(words: [Word], typed: [Char], max_edits: Size) -> Found {
+  claim match result {
+    :start_of(index) => means(words, typed, index, max_edits) and is_start(words[index], typed)
+    :closest(index) => means(words, typed, index, max_edits) and not is_start(words[index], typed)
+    :several(indexes) => indexes.size > 1 and are_the_candidates(words, typed, max_edits, indexes)
+    :nothing => every word in words { not could_mean(words, typed, max_edits, word) }
+  }
+
+  claim every index in 0..words.size {
+    if means(words, typed, index, max_edits) {
+      result is :start_of(found) | :closest(found) and found == index
+    }
+  }
+
+  claim every index in 0..words.size {
+    if typed.size > 0 and is_only_prefix(words, typed, index) {
+      result is :start_of(found) and found == index
+    }
+  }
+
+  if typed.is_empty() { return :nothing }
+  prefixed = indexes_where(words, word => word.letters.starts_with(typed))
+  if prefixed is [index] { return :start_of(index) }
+
+  closest: List<Size> = if prefixed.is_empty() { mendable_to(words, typed, max_edits) } else { [] }
+
+  // Without a mark at its end, it starts just the words that were found above.
+  started = if marks.ends_in_mark(typed) { starting_with(words, typed) } else { prefixed }
+
+  // A word that's only cut short needs no mending.
+  if closest is [index] {
+    return if started.has(index) { :start_of(index) } else { :closest(index) }
+  }
+
+  if started is [index] { return :start_of(index) }
+  if started.size > 1 { return :several(started) }
+  if closest.size > 1 { :several(closest) } else { :nothing }
+}
+
+// Returns the words that this is a start of.
 pub fn starting_with(words: [Word], typed: [Char]) -> List<Size> {
   claim every index in result { index < words.size and is_start(words[index], typed) }
   claim every index, word in words {
@@ -23,34 +72,44 @@ pub fn starting_with(words: [Word], typed: [Char]) -> List<Size> {
 
   claim is_rising(result)
 
-  if not marks.ends_in_mark(typed) { return with_prefix(words, typed) }
-  var found = List<Size>()
-  for index, word in words {
-    if word.letters.starts_with(typed) or marks.left_to_type(word.letters, typed) is not none {
-      found.push(index)
-    }
-  }
-
-  found
+  may_be_cut = marks.ends_in_mark(typed)
+  indexes_where(words, word => {
+    word.letters.starts_with(typed)
+      or (may_be_cut and marks.left_to_type(word.letters, typed) is not none)
+  })
 }
 
-fn with_prefix(words: [Word], typed: [Char]) -> List<Size> {
-  claim every index in result {
-    index < words.size and words[index].letters.starts_with(typed)
-  }
-
+fn indexes_where(words: [Word], is_wanted: pure fn(Word) -> Bool) -> List<Size> {
+  claim every index in result { index < words.size and is_wanted(words[index]) }
   claim every index, word in words {
-    if word.letters.starts_with(typed) { result.has(index) }
+    if is_wanted(word) { result.has(index) }
   }
 
   claim is_rising(result)
 
   var found = List<Size>()
   for index, word in words {
-    if word.letters.starts_with(typed) { found.push(index) }
+    if is_wanted(word) { found.push(index) }
   }
 
   found
+}
+
+// Returns the closest words if this is a small misspelling of any of them, and otherwise none.
+fn mendable_to(words: [Word], typed: [Char], max_edits: Size) -> List<Size> {
+  proved require not is_any_prefix(words, typed)
+
+  claim is_rising(result) and every index in result { index < words.size }
+  claim every index, word in words {
+    result.has(index) == could_be_mended_to(words, typed, max_edits, word)
+  }
+
+  claim result.is_empty() == not is_misspelling(words, typed, max_edits)
+
+  // A misspelling with more edits than any word has letters isn't small, and counting them is slow.
+  longest = words.max_by(word => word.letters.size) else return []
+  (near, edits) = nearest(words, typed, min(max_edits, longest.letters.size))
+  if near.any(index => is_small_misspelling(words[index], edits)) { near } else { [] }
 }
 
 // Returns the words that are the fewest edits away, and how many edits that is. There are none if
@@ -85,95 +144,17 @@ fn nearest(words: [Word], typed: [Char], max_edits: Size) -> (List<Size>, Size) 
 // Most of a word has to be right, or almost any two letters would be mended into a short one.
 fn is_small_misspelling(word: Word, edits: Size) -> Bool { 2 * edits < word.letters.size }
 
-// A cut between two marks counts like any other start, unless the letters as they stand mean
-// another word. Otherwise a word that's whole, or has one edit, could be mistaken for such a cut.
-pub fn find(words: [Word], typed: [Char], max_edits: Size) -> Found {
-  claim match result {
-    :start_of(index) => means(words, typed, index, max_edits) and is_start(words[index], typed)
-    :closest(index) => means(words, typed, index, max_edits) and not is_start(words[index], typed)
-    :several(indexes) => indexes.size > 1 and are_the_candidates(words, typed, max_edits, indexes)
-    :nothing => every word in words { not could_mean(words, typed, max_edits, word) }
-  }
-
-  claim every index in 0..words.size {
-    if means(words, typed, index, max_edits) {
-      result is :start_of(found) | :closest(found) and found == index
-    }
-  }
-
-  claim every index in 0..words.size {
-    if typed.size > 0 and is_only_start(words, typed, index) {
-      result is :start_of(found) and found == index
-    }
-  }
-
-  plain = find_by_letters(words, typed, max_edits)
-  if plain is :start_of(_) or not marks.ends_in_mark(typed) { return plain }
-  starts = starting_with(words, typed)
-  if plain is :closest(index) {
-    return if starts.has(index) { :start_of(index) } else { plain }
-  }
-
-  match starts.size {
-    0 => plain
-    1 => :start_of(starts[0])
-    else => :several(starts)
-  }
-}
-
-// Takes the letters as they stand, for the first of a word's or for a misspelling.
-fn find_by_letters(words: [Word], typed: [Char], max_edits: Size) -> Found {
-  claim match result {
-    :start_of(index) => typed.size > 0 and is_only_start(words, typed, index)
-    :closest(index) =>
-      is_misspelling(words, typed, max_edits) and is_only_closest(words, typed, index)
-    :several(indexes) => typed.size > 0
-      and indexes.size > 1
-      and is_rising(indexes)
-      and (every index in indexes { index < words.size })
-      and every index, word in words {
-        indexes.has(index)
-          == (word.letters.starts_with(typed) or could_be_mended_to(words, typed, max_edits, word))
-      }
-    :nothing => typed.is_empty()
-      or not (starts_a_word(words, typed) or is_misspelling(words, typed, max_edits))
-  }
-
-  claim every index in 0..words.size {
-    if typed.size > 0 and is_only_start(words, typed, index) {
-      result is :start_of(found) and found == index
-    }
-  }
-
-  claim every index in 0..words.size {
-    if is_misspelling(words, typed, max_edits) and is_only_closest(words, typed, index) {
-      result is :closest(found) and found == index
-    }
-  }
-
-  if typed.is_empty() { return :nothing }
-  starts = with_prefix(words, typed)
-  if starts.size == 1 { return :start_of(starts[0]) }
-  if starts.size > 1 { return :several(starts) }
-
-  // A misspelling with more edits than any word has letters isn't small, and counting them is slow.
-  longest = words.max_by(word => word.letters.size) else return :nothing
-  (near, edits) = nearest(words, typed, min(max_edits, longest.letters.size))
-  if not near.any(index => is_small_misspelling(words[index], edits)) { return :nothing }
-  if near.size == 1 { :closest(near[0]) } else { :several(near) }
-}
-
 // The claims are written in these terms.
 
 pub spec fn is_rising(indexes: [Size]) -> Bool {
   every at in 1..indexes.size { indexes[at - 1] < indexes[at] }
 }
 
-pub spec fn starts_a_word(words: [Word], typed: [Char]) -> Bool {
+pub spec fn is_any_prefix(words: [Word], typed: [Char]) -> Bool {
   any word in words { word.letters.starts_with(typed) }
 }
 
-pub spec fn is_only_start(words: [Word], typed: [Char], index: Int) -> Bool {
+pub spec fn is_only_prefix(words: [Word], typed: [Char], index: Int) -> Bool {
   0 <= index < words.size
     and every other, word in words { word.letters.starts_with(typed) == (other == index) }
 }
@@ -192,9 +173,9 @@ pub spec fn is_only_closest(words: [Word], typed: [Char], index: Int) -> Bool {
   }
 }
 
-// It starts no word, and it's a small misspelling of at least one of the closest.
+// It's a prefix of no word, and it's a small misspelling of at least one of the closest.
 pub spec fn is_misspelling(words: [Word], typed: [Char], max_edits: Size) -> Bool {
-  not starts_a_word(words, typed) and any word in words {
+  not is_any_prefix(words, typed) and any word in words {
     is_closest(words, typed, word)
       and edit_count(word.letters, typed) <= max_edits
       and 2 * edit_count(word.letters, typed) < word.letters.size
@@ -213,10 +194,10 @@ pub spec fn is_start(word: Word, typed: [Char]) -> Bool {
     or (marks.ends_in_mark(typed) and marks.left_to_type(word.letters, typed) is not none)
 }
 
-// These are the first letters of this word and no other, or else they're a small misspelling, and
-// this word alone is closest.
+// It's a prefix of this word and no other, or else it's a small misspelling, and this word alone is
+// closest.
 pub spec fn means_by_letters(words: [Word], typed: [Char], index: Int, max_edits: Size) -> Bool {
-  (typed.size > 0 and is_only_start(words, typed, index))
+  (typed.size > 0 and is_only_prefix(words, typed, index))
     or (is_misspelling(words, typed, max_edits) and is_only_closest(words, typed, index))
 }
 

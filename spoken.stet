@@ -52,9 +52,9 @@ pub type Codebook {
   // Every two neighboring pieces of a text are looked up here.
   index_by_letters: Map<List<Char>, Size>,
 } where entries.size == word_count
-  // A word that's typed in full can't be the start of another.
+  // A word that's typed in full can't be a prefix of another.
   claim every index, word in @entries {
-    word.letters.size > 0 and lookup.is_only_start(@entries, word.letters, index)
+    word.letters.size > 0 and lookup.is_only_prefix(@entries, word.letters, index)
   }
 
   // Nor can it be split in two when a text is read.
