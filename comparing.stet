@@ -1,6 +1,8 @@
 // Compares a code that I hear with the one that I hold.
 part of spoken
 
+pub const default_max_slips = 3
+
 // The answer is the first of these that fits. There are two kinds of match so that a caller can't
 // overlook a mending.
 pub type Comparison =
