@@ -67,10 +67,10 @@ pub fn Codebook.compare_words(
   spec symbols = @hear(words, max_edits).0
   spec mended = @hear(words, max_edits).1
 
-  claim (result is :exact_match | :mended_match(_)) == @reads_as(words, code, max_edits)
+  claim (result is :exact_match | :mended_match(_)) == @are_read_as(words, code, max_edits)
   claim (result is :another_code(_)) == (@accepted_bytes(symbols) is some(other) and other != bytes)
   claim (result is :unfinished(_, _))
-    == (words.size < code.size and @reads_as(words, code[..words.size], max_edits))
+    == (words.size < code.size and @are_read_as(words, code[..words.size], max_edits))
 
   claim match result {
     :exact_match => mended.is_empty()
@@ -101,20 +101,15 @@ pub fn Codebook.compare_words(
   :slips(found, mendings)
 }
 
-// This is like `recognize`, but goes on past a word that's unknown or ambiguous, which is none.
+// Reads each word, and goes on past one that's unknown or ambiguous, which is heard as none.
 fn Codebook.hear(self, words: [Str], max_edits: Size) -> (List<Symbol?>, List<Mending>) {
-  claim @hears_as(words, result.0, max_edits) and @reports_heard(words, result.0, result.1)
+  claim @are_heard_as(words, result.0, max_edits) and @are_mendings_of(result.1, words, max_edits)
 
   var heard = List<Symbol?>(), mendings = List<Mending>()
-  for at, typed in words {
-    match lookup.find(@entries, letters_of(typed), max_edits) {
-      :start_of(index) => heard.push(symbol_at(index))
-      :closest(index) => {
-        heard.push(symbol_at(index))
-        mendings.push(Mending { at, typed, word: @entries[index].spelling })
-      }
-      :several(_) | :nothing => heard.push(none)
-    }
+  for at in 0..words.size {
+    invariant @are_mendings_of(mendings, words[..at], max_edits)
+
+    heard.push(@read_word(words, at, max_edits, edit mendings) catch _ { none })
   }
 
   (heard, mendings)
@@ -137,37 +132,4 @@ fn Codebook.accepted_bytes(self, heard: [Symbol?]) -> List<u8>? {
   var symbols = List<Symbol>()
   for symbol in heard { symbols.push(try symbol) }
   frame.open(@seed, symbols) catch _ { return none }
-}
-
-// The claims above are written in these terms.
-
-// Each word is heard as the one that it means to the reader, and as none if it means none.
-internal spec fn Codebook.hears_as(self, words: [Str], heard: [Symbol?], max_edits: Size) -> Bool {
-  words.size == heard.size and every at, typed in words {
-    if heard[at] is some(symbol) {
-      lookup.means(@entries, letters_of(typed), 2 * symbol.place + symbol.side, max_edits)
-    } else {
-      every index in 0..@entries.size {
-        not lookup.means(@entries, letters_of(typed), index, max_edits)
-      }
-    }
-  }
-}
-
-// There's a mending for each heard word that needs one and for no other, once and in order.
-spec fn Codebook.reports_heard(self, words: [Str], heard: [Symbol?], mendings: [Mending]) -> Bool {
-  words.size == heard.size
-    and (every mending in mendings {
-      mending.at < words.size
-        and mending.typed == words[mending.at]
-        and heard[mending.at] is some(symbol)
-        and mending.word == @word_for(symbol).spelling
-        and @needs_mending(words[mending.at], symbol)
-    })
-    and (every n in 1..mendings.size { mendings[n - 1].at < mendings[n].at })
-    and every at, typed in words {
-      if heard[at] is some(symbol) and @needs_mending(typed, symbol) {
-        any mending in mendings { mending.at == at }
-      }
-    }
 }

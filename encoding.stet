@@ -19,13 +19,13 @@ fn symbol_at(index: Size) -> Symbol { Symbol { side: index % 2, place: index / 2
 
 // The claims are written in these terms.
 
+// Where the symbol's word is among the entries.
+internal spec fn index_for(symbol: Symbol) -> Int { 2 * symbol.place + symbol.side }
+
+internal spec fn Codebook.word_for(self, symbol: Symbol) -> Word { @entries[index_for(symbol)] }
+
 // Whether these are the symbols' words, in full.
 internal spec fn Codebook.are_whole_words(self, words: [Str], symbols: [Symbol]) -> Bool {
-  words.size == symbols.size and every at, symbol in symbols {
-    words[at] == @entries[2 * symbol.place + symbol.side].spelling
-  }
-}
-
-internal spec fn Codebook.word_for(self, symbol: Symbol) -> Word {
-  @entries[2 * symbol.place + symbol.side]
+  words.size == symbols.size
+    and every at, symbol in symbols { words[at] == @word_for(symbol).spelling }
 }

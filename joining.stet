@@ -88,11 +88,6 @@ fn Codebook.is_readable_cached(
 
 // The claims are written in these terms.
 
-// The reader would take these letters for a word, on their own.
-internal spec fn Codebook.is_readable(self, letters: [Char], max_edits: Size) -> Bool {
-  any index in 0..@entries.size { lookup.means(@entries, letters, index, max_edits) }
-}
-
 internal spec fn Codebook.is_listed(self, piece: Str) -> Bool {
   any word in @entries { word.letters == letters_of(piece) }
 }
@@ -178,10 +173,6 @@ spec fn Codebook.uses_up(
     or (count >= 2
       and @join_into(pieces[count - 2], pieces[count - 1], @word_for(last))
       and @uses_up(others, pieces, count - 2, max_edits))
-}
-
-spec fn Codebook.is_read_as(self, typed: Str, symbol: Symbol, max_edits: Size) -> Bool {
-  lookup.means(@entries, letters_of(typed), 2 * symbol.place + symbol.side, max_edits)
 }
 
 spec fn Codebook.is_remembered(self, known: Map<List<Char>, Bool>, max_edits: Size) -> Bool {

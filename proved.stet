@@ -42,19 +42,17 @@ pub proof fn abbreviations_and_misspellings_are_read(
   claim spoken.bytes_of(book.decode_words(typed, max_edits)) == bytes
 
   code = seal(book.seed, bytes)
-  prove every at, symbol in code {
-    lookup.means(book.entries, letters_of(typed[at]), 2 * symbol.place + symbol.side, max_edits)
-  } by {
+  prove every at, symbol in code { book.is_read_as(typed[at], symbol, max_edits) } by {
     lookup.well_enough_is_understood(
       book.entries,
       letters_of(typed[at]),
-      2 * symbol.place + symbol.side,
+      spoken.index_for(symbol),
       separation,
       max_edits,
     )
   }
 
-  prove book.reads_as(typed, code, max_edits)
+  prove book.are_read_as(typed, code, max_edits)
 }
 
 // So each law about a list of words holds for a text too, with any gap between its words, unless
@@ -133,7 +131,7 @@ pub fn swap_is_refused(book: Codebook, bytes: [u8], at: Size, max_edits: Size) -
 fn read_code(book: Codebook, words: [Str], max_edits: Size) -> (List<u8>, List<Symbol>)
     fails Problem {
   claim if succeeds {
-    result.1 == seal(book.seed, result.0) and book.reads_as(words, result.1, max_edits)
+    result.1 == seal(book.seed, result.0) and book.are_read_as(words, result.1, max_edits)
   }
 
   claim if succeeds {
@@ -178,7 +176,7 @@ pub fn typed_extra_is_refused(
   var words = copy typed
   words.insert(at, extra)
   (_bytes, _heard) = read_code(book, words, max_edits) catch _ { return true }
-  prove book.reads_as(typed, _heard.without(at), max_edits)
+  prove book.are_read_as(typed, _heard.without(at), max_edits)
   prove _heard.without(at) == _code
   proof a_dropped_word_is_placed(book.seed, _bytes, _code, at)
   false
@@ -220,8 +218,8 @@ pub fn one_word_cannot_change_the_bytes(
     lookup.nothing_means_two_words(
       book.entries,
       letters_of(typed[place]),
-      2 * symbol.place + symbol.side,
-      2 * _heard[place].place + _heard[place].side,
+      spoken.index_for(symbol),
+      spoken.index_for(_heard[place]),
       max_edits,
     )
   }

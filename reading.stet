@@ -71,7 +71,7 @@ pub fn Codebook.decode_words(self, words: [Str], max_edits: Size = default_max_e
     fails Problem {
   claim if succeeds { @is_fair_reading(words, max_edits, result) }
   claim every bytes: List<u8> {
-    if @reads_as(words, frame.seal(@seed, bytes), max_edits) {
+    if @are_read_as(words, frame.seal(@seed, bytes), max_edits) {
       succeeds and bytes_of(result) == bytes
     }
   }
@@ -83,7 +83,7 @@ pub fn Codebook.decode_words(self, words: [Str], max_edits: Size = default_max_e
   }
 
   claim every meant: List<Symbol> {
-    if @reads_as(words, meant, max_edits) and frame.open(@seed, meant) fails problem {
+    if @are_read_as(words, meant, max_edits) and frame.open(@seed, meant) fails problem {
       fails same and same == problem
     }
   }
@@ -106,7 +106,7 @@ pub fn Codebook.decode_words(self, words: [Str], max_edits: Size = default_max_e
   if mendings.is_empty() { :exact(bytes) } else { :mended(bytes, mendings) }
 }
 
-// Works out which word each one is, with no thought for their order.
+// Reads each word, with no thought for their order, and stops at the first that can't be read.
 fn Codebook.recognize(self, words: [Str], max_edits: Size) -> (List<Symbol>, List<Mending>)
     fails Problem {
   claim every meant: List<Symbol> {
@@ -114,11 +114,11 @@ fn Codebook.recognize(self, words: [Str], max_edits: Size) -> (List<Symbol>, Lis
   }
 
   claim every meant: List<Symbol> {
-    if @reads_as(words, meant, max_edits) { succeeds and result.0 == meant }
+    if @are_read_as(words, meant, max_edits) { succeeds and result.0 == meant }
   }
 
   claim if succeeds {
-    @reads_as(words, result.0, max_edits) and @reports(words, result.0, result.1)
+    @are_read_as(words, result.0, max_edits) and @are_mendings_of(result.1, words, max_edits)
   }
 
   claim if fails problem { @is_fair_refusal(words, max_edits, problem) }
@@ -127,19 +127,56 @@ fn Codebook.recognize(self, words: [Str], max_edits: Size) -> (List<Symbol>, Lis
   }
 
   var symbols = List<Symbol>(), mendings = List<Mending>()
-  for at, typed in words {
-    match lookup.find(@entries, letters_of(typed), max_edits) {
-      :start_of(index) => symbols.push(symbol_at(index))
-      :closest(index) => {
-        symbols.push(symbol_at(index))
-        mendings.push(Mending { at, typed, word: @entries[index].spelling })
-      }
-      :several(indexes) => fail :ambiguous_word(at, @spellings_at(indexes))
-      :nothing => fail :unknown_word(at)
+  for at in 0..words.size {
+    invariant @are_mendings_of(mendings, words[..at], max_edits)
+
+    symbol = @read_word(words, at, max_edits, edit mendings) catch Unread { candidates } {
+      if candidates.is_empty() { fail :unknown_word(at) }
+      fail :ambiguous_word(at, @spellings_at(candidates))
     }
+
+    symbols.push(symbol)
   }
 
   (symbols, mendings)
+}
+
+// A word can't be read, since it could mean each of these entries: either none, or several.
+data Unread { candidates: List<Size> }
+
+// Reads the word at `at`, and adds its mending if it has one. The reader and the comparison both
+// read every word here.
+fn Codebook.read_word(
+  self,
+  words: [Str],
+  at: Size,
+  max_edits: Size,
+  edit mendings: List<Mending>,
+) -> Symbol fails Unread {
+  require at < words.size
+
+  spec letters = letters_of(words[at])
+
+  claim succeeds == @is_readable(letters, max_edits)
+  claim if succeeds { @is_read_as(words[at], result, max_edits) }
+  claim if fails Unread { candidates } {
+    candidates.size != 1 and lookup.are_the_candidates(@entries, letters, max_edits, candidates)
+  }
+
+  claim if @are_mendings_of(old mendings, words[..at], max_edits) {
+    @are_mendings_of(mendings, words[..=at], max_edits)
+  }
+
+  typed = words[at]
+  match lookup.find(@entries, letters_of(typed), max_edits) {
+    :start_of(index) => symbol_at(index)
+    :closest(index) => {
+      mendings.push(Mending { at, typed, word: @entries[index].spelling })
+      symbol_at(index)
+    }
+    :several(candidates) => fail Unread { candidates }
+    :nothing => fail Unread { candidates: [] }
+  }
 }
 
 // Returns the words that begin with what has been typed, in alphabetical order. They're from both

@@ -1,29 +1,54 @@
 // The terms in which the claims about reading and comparing are written.
 part of spoken
 
-internal spec fn Codebook.reads_as(self, words: [Str], symbols: [Symbol], max_edits: Size) -> Bool {
-  words.size == symbols.size and every at, symbol in symbols {
-    lookup.means(@entries, letters_of(words[at]), 2 * symbol.place + symbol.side, max_edits)
+// The reader would take these letters for a word, on their own.
+internal spec fn Codebook.is_readable(self, letters: [Char], max_edits: Size) -> Bool {
+  any index in 0..@entries.size { lookup.means(@entries, letters, index, max_edits) }
+}
+
+// What was typed means the symbol's word, whether it's whole, cut short or misspelled.
+internal spec fn Codebook.is_read_as(self, typed: Str, symbol: Symbol, max_edits: Size) -> Bool {
+  lookup.means(@entries, letters_of(typed), index_for(symbol), max_edits)
+}
+
+internal spec fn Codebook.are_read_as(
+  self,
+  words: [Str],
+  symbols: [Symbol],
+  max_edits: Size,
+) -> Bool {
+  words.size == symbols.size
+    and every at, symbol in symbols { @is_read_as(words[at], symbol, max_edits) }
+}
+
+// The same, with none for each word that can't be read.
+spec fn Codebook.are_heard_as(self, words: [Str], heard: [Symbol?], max_edits: Size) -> Bool {
+  words.size == heard.size and every at, typed in words {
+    if heard[at] is some(symbol) {
+      @is_read_as(typed, symbol, max_edits)
+    } else {
+      not @is_readable(letters_of(typed), max_edits)
+    }
   }
 }
 
-// It isn't the symbol's word, either in full or cut short.
-spec fn Codebook.needs_mending(self, typed: Str, symbol: Symbol) -> Bool {
-  not lookup.is_start(@word_for(symbol), letters_of(typed))
+// What was typed means the symbol's word, but isn't that word in full or cut short.
+spec fn Codebook.is_mended_to(self, typed: Str, symbol: Symbol, max_edits: Size) -> Bool {
+  @is_read_as(typed, symbol, max_edits)
+    and not lookup.is_start(@word_for(symbol), letters_of(typed))
 }
 
 // There's a mending for each word that needs one and for no other, once and in order.
-spec fn Codebook.reports(self, words: [Str], symbols: [Symbol], mendings: [Mending]) -> Bool {
-  words.size == symbols.size
-    and (every mending in mendings {
-      mending.at < words.size
-        and mending.typed == words[mending.at]
-        and mending.word == @word_for(symbols[mending.at]).spelling
-        and @needs_mending(words[mending.at], symbols[mending.at])
-    })
+spec fn Codebook.are_mendings_of(self, mendings: [Mending], words: [Str], max_edits: Size) -> Bool {
+  (every mending in mendings {
+    mending.at < words.size and mending.typed == words[mending.at] and any symbol: Symbol {
+      @is_mended_to(words[mending.at], symbol, max_edits)
+        and mending.word == @word_for(symbol).spelling
+    }
+  })
     and (every n in 1..mendings.size { mendings[n - 1].at < mendings[n].at })
-    and every at, symbol in symbols {
-      if @needs_mending(words[at], symbol) {
+    and every at, typed in words {
+      if any symbol: Symbol { @is_mended_to(typed, symbol, max_edits) } {
         any mending in mendings { mending.at == at }
       }
     }
@@ -41,12 +66,9 @@ internal spec fn Codebook.is_fair_reading(
   max_edits: Size,
   reading: Reading,
 ) -> Bool {
-  match reading {
-    :exact(bytes) => @reads_as(words, frame.seal(@seed, bytes), max_edits)
-      and @reports(words, frame.seal(@seed, bytes), [])
-    :mended(bytes, mendings) => mendings.size > 0
-      and @reads_as(words, frame.seal(@seed, bytes), max_edits)
-      and @reports(words, frame.seal(@seed, bytes), mendings)
+  @are_read_as(words, frame.seal(@seed, bytes_of(reading)), max_edits) and match reading {
+    :exact(_) => @are_mendings_of([], words, max_edits)
+    :mended(_, mendings) => mendings.size > 0 and @are_mendings_of(mendings, words, max_edits)
   }
 }
 

@@ -8,9 +8,9 @@ proof fn hearing_is_reading(
   code: [Symbol],
   max_edits: Size,
 ) {
-  require book.hears_as(words, heard, max_edits)
+  require book.are_heard_as(words, heard, max_edits)
 
-  claim book.reads_as(words, code, max_edits) == slips.are_same(code, heard)
+  claim book.are_read_as(words, code, max_edits) == slips.are_same(code, heard)
 }
 
 internal proof fn heard_bytes_are_the_readers(book: Codebook, words: [Str], max_edits: Size) {
@@ -24,7 +24,7 @@ internal proof fn heard_bytes_are_the_readers(book: Codebook, words: [Str], max_
 
   if book.hear(words, max_edits) returns _ {
     prove every code: List<Symbol> {
-      book.reads_as(words, code, max_edits) == slips.are_same(code, heard)
+      book.are_read_as(words, code, max_edits) == slips.are_same(code, heard)
     }
   }
 }

@@ -73,7 +73,7 @@ spec fn Codebook.are_meant_or_in_doubt(
   if at < words.size {
     words[at] is none and @is_first_unread(with_blanks(words), at, max_edits)
   } else {
-    @reads_as(with_blanks(words), meant, max_edits)
+    @are_read_as(with_blanks(words), meant, max_edits)
   }
 }
 
