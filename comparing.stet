@@ -50,7 +50,7 @@ pub fn Codebook.compare(
   max_edits: Size = default_max_edits,
   max_slips: Size = default_max_slips,
 ) -> Comparison {
-  @compare_words(bytes, with_blanks(@words_in(text, max_edits)), max_edits, max_slips)
+  @compare_words(bytes, @words_in(text, max_edits), max_edits, max_slips)
 }
 
 // The same, for a code that's already split into words.

@@ -26,6 +26,7 @@ fn is_invisible(text: Str) -> Bool {
 // A word keeps its invisible characters, so that it can be quoted, but they alone don't make one.
 pub fn split(text: Str) -> List<Str> {
   claim result == words_from([], text)
+  claim every word in result { word.size > 0 }
 
   var words = List<Str>(), start = 0, at = 0
   for c in text.chars {

@@ -5,9 +5,13 @@
 // cut short, and "micro be fore" is microbe and forest, or else microbe and before.
 part of spoken
 
+// This stands for a run that's in doubt. No piece of a text is empty, so it's never taken for one.
+// Like any empty word it can't be read, and so a doubt needs no case of its own in reading words.
+const in_doubt: Str = ""
+
 // Returns a word for each run: a lone piece as it was typed, the listed word that two pieces spell,
-// or none if the run is in doubt.
-internal fn Codebook.words_in(self, text: Str, max_edits: Size) -> List<Str?> {
+// or `in_doubt`.
+internal fn Codebook.words_in(self, text: Str, max_edits: Size) -> List<Str> {
   spec typed = gaps.split(text)
 
   claim @are_made_of(result, typed, typed.size, max_edits)
@@ -19,7 +23,7 @@ internal fn Codebook.words_in(self, text: Str, max_edits: Size) -> List<Str?> {
 
   // "zag" takes a slow search, and a long code has it many times. Only parts of words get in here.
   var known = Map<List<Char>, Bool>()
-  var words = List<Str?>(), start = 0
+  var words = List<Str>(), start = 0
   for at, piece in pieces {
     invariant @are_made_of(words, pieces, at, max_edits) and @is_remembered(known, max_edits)
     invariant if at > 0 { start == @run_start(pieces, at - 1) }
@@ -33,7 +37,7 @@ internal fn Codebook.words_in(self, text: Str, max_edits: Size) -> List<Str?> {
       is_in_doubt = at - start > 1
         or (@is_readable_cached(pieces[at - 1], max_edits, edit known)
           and @is_readable_cached(piece, max_edits, edit known))
-      words[words.size - 1] = if is_in_doubt { none } else { @entries[index].spelling }
+      words[words.size - 1] = if is_in_doubt { in_doubt } else { @entries[index].spelling }
     } else {
       words.push(piece)
       start = at
@@ -41,13 +45,6 @@ internal fn Codebook.words_in(self, text: Str, max_edits: Size) -> List<Str?> {
   }
 
   words
-}
-
-// The same words as a list's entries. One that's in doubt is left blank, which makes it unknown.
-internal fn with_blanks(words: [Str?]) -> List<Str> {
-  claim result.size == words.size and every at, word in words { result[at] == (word else "") }
-
-  words.map(word => word else "")
 }
 
 // The index of the word that two pieces spell in full.
@@ -120,7 +117,7 @@ spec fn Codebook.run_start(self, pieces: [Str], at: Int) -> Int {
 // There's a word for each longest run in the first `count` pieces, in order.
 spec fn Codebook.are_made_of(
   self,
-  words: [Str?],
+  words: [Str],
   pieces: [Str],
   count: Int,
   max_edits: Size,
@@ -133,14 +130,15 @@ spec fn Codebook.are_made_of(
     and @are_made_of(words[..words.size - 1], pieces, start, max_edits)
 }
 
-spec fn Codebook.is_word_of_run(self, found: Str?, run: [Str], max_edits: Size) -> Bool {
-  if run.size == 1 { return found == run[0] }
-  if run.size != 2 { return found is none }
+spec fn Codebook.is_word_of_run(self, found: Str, run: [Str], max_edits: Size) -> Bool {
+  if run.size == 1 { return found == run[0] and found != in_doubt }
+  if run.size != 2 { return found == in_doubt }
   if @is_readable(letters_of(run[0]), max_edits) and @is_readable(letters_of(run[1]), max_edits) {
-    return found is none
+    return found == in_doubt
   }
 
-  any word in @entries { found == word.spelling and @join_into(run[0], run[1], word) }
+  found != in_doubt
+    and any word in @entries { found == word.spelling and @join_into(run[0], run[1], word) }
 }
 
 // The pieces are the words that were meant, in order. Each word is one piece that's read as it,

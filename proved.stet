@@ -78,7 +78,7 @@ pub proof fn a_text_is_read_as_its_words(
   }
 
   gaps.words_come_back(words, gap)
-  found = spoken.with_blanks(book.words_in(text, max_edits))
+  found = book.words_in(text, max_edits)
   prove found == words
 }
 
@@ -331,7 +331,7 @@ pub proof fn a_text_is_compared_as_it_is_read(
   spec answer = book.compare(bytes, text, max_edits, max_slips)
 
   // Both find the same words, and my bytes have no part in that.
-  spec words = spoken.with_blanks(book.words_in(text, max_edits))
+  spec words = book.words_in(text, max_edits)
 
   claim answer == book.compare_words(bytes, words, max_edits, max_slips)
   claim if book.decode_words(words, max_edits) returns reading {

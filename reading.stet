@@ -41,27 +41,16 @@ pub fn Codebook.decode(self, text: Str, max_edits: Size = default_max_edits) -> 
   // A doubt is told just when it's the first word that can't be read.
   claim every at: Size {
     (fails :word_in_doubt(told) and told == at)
-      == (@is_first_unread(with_blanks(found), at, max_edits) and found[at] is none)
+      == (@is_first_unread(found, at, max_edits) and found[at] == in_doubt)
   }
 
   words = @words_in(text, max_edits)
-  proof a_blank_is_unknown(self, max_edits)
-  prove every meant: List<Symbol> {
-    if @is_typed_as(meant, gaps.split(text), max_edits) {
-      @are_meant_or_in_doubt(words, meant, max_edits)
-    }
-  } by {
-    words_are_as_meant_or_in_doubt(self, meant, gaps.split(text), words, max_edits)
-  }
+  proof the_found_words_are_the_typed_ones(self, gaps.split(text), words, max_edits)
 
-  prove every meant: List<Symbol> {
-    if @are_whole_words(gaps.split(text), meant) { @are_whole_words(with_blanks(words), meant) }
-  } by {
-    whole_words_stay_apart(self, gaps.split(text), meant)
-  }
-
-  @decode_words(with_blanks(words), max_edits) catch :unknown_word(at) {
-    fail if words[at] is none { :word_in_doubt(at) } else { :unknown_word(at) }
+  // To `decode_words`, a run in doubt is an unknown word. So it's reported in the same turn as one:
+  // after any earlier word that can't be read, and before a break in the alternation.
+  @decode_words(words, max_edits) catch :unknown_word(at) {
+    fail if words[at] == in_doubt { :word_in_doubt(at) } else { :unknown_word(at) }
   }
 }
 

@@ -1,6 +1,32 @@
 // Why the runs of a text are the words that were meant, up to the first that's in doubt.
 part of spoken
 
+// This is all that `decode` needs to know of the words that it found.
+proof fn the_found_words_are_the_typed_ones(
+  book: Codebook,
+  pieces: [Str],
+  words: [Str],
+  max_edits: Size,
+) {
+  require book.are_made_of(words, pieces, pieces.size, max_edits)
+
+  claim not book.is_readable(letters_of(in_doubt), max_edits)
+  claim every meant: List<Symbol> {
+    if book.is_typed_as(meant, pieces, max_edits) {
+      book.are_meant_or_in_doubt(words, meant, max_edits)
+    }
+  } by {
+    runs_are_the_meant_words(book, meant, pieces, pieces.size, words, pieces.size, max_edits)
+  }
+
+  // Whole words make no runs.
+  claim every meant: List<Symbol> {
+    if book.are_whole_words(pieces, meant) {
+      every at in 1..pieces.size { not book.are_linked(pieces[at - 1], pieces[at]) }
+    }
+  }
+}
+
 // A word's two pieces are always in one run. So a run of two that isn't one word is two words of a
 // piece each, which are both read on their own, and that puts it in doubt.
 //
@@ -10,7 +36,7 @@ proof fn runs_are_the_meant_words(
   meant: [Symbol],
   pieces: [Str],
   count: Int,
-  words: [Str?],
+  words: [Str],
   end: Int,
   max_edits: Size,
 ) {
@@ -34,7 +60,8 @@ proof fn runs_are_the_meant_words(
   }
 
   (earlier, start) = (words[..words.size - 1], book.run_start(pieces, end - 1))
-  if words[words.size - 1] is some(found) {
+  found = words[words.size - 1]
+  if found != in_doubt {
     prove start == before
     if not is_one_piece { a_whole_word_is_read(book, found, last, max_edits) }
     prove book.is_read_as(found, last, max_edits)
@@ -51,49 +78,26 @@ proof fn a_whole_word_is_read(book: Codebook, typed: Str, symbol: Symbol, max_ed
 }
 
 // The position of the first word that's in doubt, or the count of words if none is.
-spec fn first_doubt(words: [Str?]) -> Int { words.find_where(word => word is none) else words.size }
-
-spec fn Codebook.agree_until_doubt(self, words: [Str?], meant: [Symbol], max_edits: Size) -> Bool {
-  first_doubt(words) <= meant.size and every at in 0..first_doubt(words) {
-    words[at] is some(found) and @is_read_as(found, meant[at], max_edits)
-  }
+spec fn first_doubt(words: [Str]) -> Int {
+  words.find_where(word => word == in_doubt) else words.size
 }
 
-proof fn a_blank_is_unknown(book: Codebook, max_edits: Size) {
-  claim letters_of("").size == 0 and not book.is_readable(letters_of(""), max_edits)
+spec fn Codebook.agree_until_doubt(self, words: [Str], meant: [Symbol], max_edits: Size) -> Bool {
+  first_doubt(words) <= meant.size and every at in 0..first_doubt(words) {
+    words[at] != in_doubt and @is_read_as(words[at], meant[at], max_edits)
+  }
 }
 
 spec fn Codebook.are_meant_or_in_doubt(
   self,
-  words: List<Str?>,
+  words: [Str],
   meant: [Symbol],
   max_edits: Size,
 ) -> Bool {
   at = first_doubt(words)
   if at < words.size {
-    words[at] is none and @is_first_unread(with_blanks(words), at, max_edits)
+    words[at] == in_doubt and @is_first_unread(words, at, max_edits)
   } else {
-    @are_read_as(with_blanks(words), meant, max_edits)
+    @are_read_as(words, meant, max_edits)
   }
-}
-
-proof fn words_are_as_meant_or_in_doubt(
-  book: Codebook,
-  meant: [Symbol],
-  pieces: [Str],
-  words: List<Str?>,
-  max_edits: Size,
-) {
-  require book.is_typed_as(meant, pieces, max_edits)
-  require book.are_made_of(words, pieces, pieces.size, max_edits)
-
-  claim book.are_meant_or_in_doubt(words, meant, max_edits)
-
-  runs_are_the_meant_words(book, meant, pieces, pieces.size, words, pieces.size, max_edits)
-}
-
-proof fn whole_words_stay_apart(book: Codebook, pieces: [Str], meant: [Symbol]) {
-  require book.are_whole_words(pieces, meant)
-
-  claim every at in 1..pieces.size { not book.are_linked(pieces[at - 1], pieces[at]) }
 }
