@@ -119,13 +119,83 @@ pub spec fn breaks_at(symbols: [Symbol], at: Int) -> Bool {
   0 <= at < symbols.size and alternates(symbols, at) and symbols[at].side != at % 2
 }
 
+// The laws for numbered words. Those for typed words, in proved.stet, follow from these.
+
+pub proof fn bytes_come_back(seed: u8, bytes: [u8]) { claim open(seed, seal(seed, bytes)) == bytes }
+
+pub proof fn a_dropped_word_is_placed(
+  seed: u8,
+  bytes: [u8],
+  code: [Symbol],
+  heard: [Symbol],
+  at: Size,
+) {
+  require is_code(code, seed, bytes)
+  require at <= bytes.size and heard == code.without(at)
+
+  claim if at < bytes.size - 1 {
+    open(seed, heard) fails :broken_alternation(found) and found == at
+  } else {
+    open(seed, heard) fails :no_check_word
+  }
+}
+
+// The extra word may be any at all, so this covers one that's repeated.
+pub proof fn an_extra_word_is_noticed(
+  seed: u8,
+  bytes: [u8],
+  code: [Symbol],
+  heard: [Symbol],
+  at: Size,
+) {
+  require is_code(code, seed, bytes)
+  require at < heard.size and heard.without(at) == code
+
+  claim open(seed, heard) fails _
+}
+
+pub proof fn swapped_neighbors_are_noticed(
+  seed: u8,
+  bytes: [u8],
+  code: [Symbol],
+  heard: [Symbol],
+  at: Size,
+) {
+  require is_code(code, seed, bytes)
+  require at < bytes.size
+  require heard == code.with_item_at(at, code[at + 1]).with_item_at(at + 1, code[at])
+
+  claim open(seed, heard) fails _
+}
+
+pub proof fn a_wrong_word_is_noticed(
+  seed: u8,
+  bytes: [u8],
+  code: [Symbol],
+  heard: [Symbol],
+  at: Size,
+) {
+  require is_code(code, seed, bytes)
+  require at < heard.size == code.size
+  require heard[at] != code[at] and heard == code.with_item_at(at, heard[at])
+
+  claim open(seed, heard) fails _
+
+  if open(seed, heard) returns other {
+    end = bytes.size - 1
+    if at < end {
+      one_byte_changes_checksum(seed, bytes[..end], other[..end], at)
+    }
+  }
+}
+
 proof fn mix_loses_nothing(a: u8, b: u8, c: u8) {
   require a != b
 
   claim mix(a, c) != mix(b, c) and mix(c, a) != mix(c, b)
 }
 
-pub proof fn one_byte_changes_checksum(seed: u8, a: [u8], b: [u8], at: Int) {
+proof fn one_byte_changes_checksum(seed: u8, a: [u8], b: [u8], at: Int) {
   require 0 <= at < a.size == b.size and a[at] != b[at]
   require every other in 0..a.size { other == at or a[other] == b[other] }
 

@@ -50,8 +50,14 @@ pub fn find(words: [Word], typed: [Char], max_edits: Size) -> Found {
 
   closest: List<Size> = if prefixed.is_empty() { mendable_to(words, typed, max_edits) } else { [] }
 
+  prove every index in 0..words.size {
+    means_by_letters(words, typed, index, max_edits) == (closest.size == 1 and closest[0] == index)
+  }
+
   // Without a mark at its end, it starts just the words that were found above.
   started = if marks.ends_in_mark(typed) { starting_with(words, typed) } else { prefixed }
+
+  prove every index, word in words { started.has(index) == is_start(word, typed) }
 
   // A word that's only cut short needs no mending.
   if closest is [index] {
@@ -105,6 +111,9 @@ fn mendable_to(words: [Word], typed: [Char], max_edits: Size) -> List<Size> {
   }
 
   claim result.is_empty() == not is_misspelling(words, typed, max_edits)
+  claim every index in 0..words.size {
+    means_by_letters(words, typed, index, max_edits) == (result.size == 1 and result[0] == index)
+  }
 
   // A misspelling with more edits than any word has letters isn't small, and counting them is slow.
   longest = words.max_by(word => word.letters.size) else return []

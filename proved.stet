@@ -1,27 +1,32 @@
-// The laws that compare what was spelled with what is read. This file is only here for its proofs.
-import ./frame { Symbol, open, seal }
+// The laws behind the rules in NOTES.md, in the same order. This file is only here for its proofs.
+//
+// A rule about one call is claimed on that function, and its heading here says where. frame.stet
+// has the laws for numbered words, which those of rules 1 and 2 rest on.
+import ./frame { Symbol, seal }
 import ./gaps
 import ./lookup
 import ./selection { letters_of }
-import ./spoken { Codebook, Problem, Separation }
+import ./spoken { Codebook, Separation, bytes_of, index_for }
 
-// Each of these spells some bytes, does something to the words and reads them.
+// Rule 1. My bytes come back.
 
-pub fn read_unchanged(book: Codebook, bytes: [u8], max_edits: Size) -> spoken.Reading
-    fails Problem {
-  claim succeeds and result is :exact(read) and read == bytes
-
-  words = book.encode_words(bytes)
-  book.decode_words(words, max_edits)
+pub proof fn a_whole_list_comes_back(book: Codebook, bytes: List<u8>, max_edits: Size) {
+  claim book.decode_words(book.encode_words(bytes), max_edits) returns :exact(read)
+    and read == bytes
 }
 
-pub fn read_text_unchanged(book: Codebook, bytes: [u8], max_edits: Size) -> spoken.Reading
-    fails Problem {
-  claim succeeds and result is :exact(read) and read == bytes
+pub proof fn a_whole_text_comes_back(book: Codebook, bytes: List<u8>, text: Str, max_edits: Size) {
+  require text == book.encode(bytes)
 
-  text = book.encode(bytes)
-  proof gaps.words_come_back(book.encode_words(bytes), " ")
-  book.decode(text, max_edits)
+  // `encode` and `decode` make these calls, so this leaves out no case in which those return.
+  require book.encode_words(bytes) returns _
+    and seal(book.seed, bytes) returns _
+    and gaps.split(text) returns _
+
+  claim book.decode(text, max_edits) returns :exact(read) and read == bytes
+
+  gaps.words_come_back(book.encode_words(bytes), " ")
+  prove book.are_whole_words(gaps.split(text), seal(book.seed, bytes))
 }
 
 // Any of the words, or all of them, may be cut short or a little misspelled.
@@ -39,14 +44,14 @@ pub proof fn abbreviations_and_misspellings_are_read(
     lookup.is_typed_well_enough(letters_of(word), letters_of(typed[at]), separation, max_edits)
   }
 
-  claim spoken.bytes_of(book.decode_words(typed, max_edits)) == bytes
+  claim bytes_of(book.decode_words(typed, max_edits)) == bytes
 
   code = seal(book.seed, bytes)
   prove every at, symbol in code { book.is_read_as(typed[at], symbol, max_edits) } by {
     lookup.well_enough_is_understood(
       book.entries,
       letters_of(typed[at]),
-      spoken.index_for(symbol),
+      index_for(symbol),
       separation,
       max_edits,
     )
@@ -55,8 +60,23 @@ pub proof fn abbreviations_and_misspellings_are_read(
   prove book.are_read_as(typed, code, max_edits)
 }
 
-// So each law about a list of words holds for a text too, with any gap between its words, unless
-// two neighbors spell a listed word.
+// In a text, any of the words may also be typed as two.
+pub proof fn a_right_text_never_gives_other_bytes(
+  book: Codebook,
+  bytes: List<u8>,
+  code: List<Symbol>,
+  text: Str,
+  max_edits: Size,
+) {
+  require code == seal(book.seed, bytes)
+  require book.is_typed_as(code, gaps.split(text), max_edits)
+
+  claim if book.decode(text, max_edits) returns reading { bytes_of(reading) == bytes }
+  claim if book.decode(text, max_edits) fails problem { problem is :word_in_doubt(_) }
+}
+
+// Each law about a list holds for a text too, with any gap between its words, unless two neighbors
+// spell a listed word.
 pub proof fn a_text_is_read_as_its_words(
   book: Codebook,
   words: [Str],
@@ -82,166 +102,29 @@ pub proof fn a_text_is_read_as_its_words(
   prove found == words
 }
 
-pub fn read_with_drop(book: Codebook, bytes: [u8], at: Size, max_edits: Size) fails Problem {
-  require at <= bytes.size
+// Rule 2. A mistake is noticed.
+//
+// A law for a list starts from any that the reader accepts, however its words were cut short or
+// misspelled. One for a text starts from the words that were meant, each typed in one piece or two.
 
-  claim if at < bytes.size - 1 {
-    fails :broken_alternation(found) and found == at
-  } else {
-    fails :no_check_word
-  }
-
-  var words = book.encode_words(bytes)
-  words.remove(at)
-  spec heard = seal(book.seed, bytes).without(at)
-  proof a_dropped_word_is_placed(book.seed, bytes, heard, at)
-  _ = book.decode_words(words, max_edits)
-}
-
-pub fn repeat_is_refused(book: Codebook, bytes: [u8], at: Size, max_edits: Size) -> Bool {
-  require at <= bytes.size
-
-  claim result
-
-  var words = book.encode_words(bytes)
-  words.insert(at, words[at])
-  _ = book.decode_words(words, max_edits) catch _ { return true }
-  false
-}
-
-pub fn swap_is_refused(book: Codebook, bytes: [u8], at: Size, max_edits: Size) -> Bool {
-  require at < bytes.size
-
-  claim result
-
-  var words = book.encode_words(bytes)
-  words.swap(at, at + 1)
-  spec code = seal(book.seed, bytes)
-  spec heard = code.with_item_at(at, code[at + 1]).with_item_at(at + 1, code[at])
-  proof swapped_neighbors_are_noticed(book.seed, bytes, heard, at)
-  prove book.are_whole_words(words, heard)
-  _ = book.decode_words(words, max_edits) catch _ { return true }
-  false
-}
-
-// The same laws for any code that the reader accepts, however its words were cut short or
-// misspelled.
-
-// Reads the words, and returns the bytes. The numbered words are for the proofs.
-fn read_code(book: Codebook, words: [Str], max_edits: Size) -> (List<u8>, List<Symbol>)
-    fails Problem {
-  claim if succeeds {
-    result.1 == seal(book.seed, result.0) and book.are_read_as(words, result.1, max_edits)
-  }
-
-  claim if succeeds {
-    result.0 == spoken.bytes_of(book.decode_words(words, max_edits))
-  }
-
-  claim fails == (book.decode_words(words, max_edits) fails _)
-
-  :exact(bytes) | :mended(bytes, _) = book.decode_words(words, max_edits)
-  (bytes, seal(book.seed, bytes))
-}
-
-pub fn typed_drop_is_placed(book: Codebook, typed: List<Text>, at: Size, max_edits: Size) -> Bool {
-  require at < typed.size
-
-  claim result
-
-  (_bytes, _code) = read_code(book, typed, max_edits) catch _ { return true }
-  var words = copy typed
-  words.remove(at)
-  proof a_dropped_word_is_placed(book.seed, _bytes, _code.without(at), at)
-  _ = book.decode_words(words, max_edits) catch problem {
-    return problem == if at < typed.size - 2 { :broken_alternation(at) } else { :no_check_word }
-  }
-
-  false
-}
-
-// The extra word may be a repeat, in the same spelling or another, or anything else at all.
-pub fn typed_extra_is_refused(
+pub proof fn a_drop_in_a_list_is_placed(
   book: Codebook,
-  typed: List<Text>,
+  right: [Str],
+  typed: [Str],
   at: Size,
-  extra: Text,
-  max_edits: Size,
-) -> Bool {
-  require at <= typed.size
-
-  claim result
-
-  (_, _code) = read_code(book, typed, max_edits) catch _ { return true }
-  var words = copy typed
-  words.insert(at, extra)
-  (_bytes, _heard) = read_code(book, words, max_edits) catch _ { return true }
-  prove book.are_read_as(typed, _heard.without(at), max_edits)
-  prove _heard.without(at) == _code
-  proof a_dropped_word_is_placed(book.seed, _bytes, _code, at)
-  false
-}
-
-pub fn typed_swap_is_refused(book: Codebook, typed: List<Text>, at: Size, max_edits: Size) -> Bool {
-  require at + 1 < typed.size
-
-  claim result
-
-  (_bytes, _code) = read_code(book, typed, max_edits) catch _ { return true }
-  var words = copy typed
-  words.swap(at, at + 1)
-  spec heard = _code.with_item_at(at, _code[at + 1]).with_item_at(at + 1, _code[at])
-  proof swapped_neighbors_are_noticed(book.seed, _bytes, heard, at)
-  _ = book.decode_words(words, max_edits) catch _ { return true }
-  false
-}
-
-// Whatever is typed in place of one word, and however it's mended, it never gives other bytes.
-pub fn one_word_cannot_change_the_bytes(
-  book: Codebook,
-  typed: List<Text>,
-  at: Size,
-  other: Text,
-  max_edits: Size,
-) -> Bool {
-  require at < typed.size
-
-  claim result
-
-  (bytes, _code) = read_code(book, typed, max_edits) catch _ { return true }
-  var words = copy typed
-  words[at] = other
-  (read, _heard) = read_code(book, words, max_edits) catch _ { return true }
-  prove every place, symbol in _code {
-    if place != at { _heard[place] == symbol }
-  } by {
-    lookup.nothing_means_two_words(
-      book.entries,
-      letters_of(typed[place]),
-      spoken.index_for(symbol),
-      spoken.index_for(_heard[place]),
-      max_edits,
-    )
-  }
-
-  proof if _heard[at] != _code[at] { a_wrong_word_is_noticed(book.seed, bytes, _heard, at) }
-  read == bytes
-}
-
-// The same laws for a text, in which any of the words may also be typed as two.
-
-pub proof fn a_right_text_never_gives_other_bytes(
-  book: Codebook,
-  bytes: List<u8>,
-  code: List<Symbol>,
-  text: Str,
   max_edits: Size,
 ) {
-  require code == seal(book.seed, bytes)
-  require book.is_typed_as(code, gaps.split(text), max_edits)
+  require book.decode_words(right, max_edits) returns _
+  require at < right.size and typed == right.without(at)
 
-  claim if book.decode(text, max_edits) returns reading { spoken.bytes_of(reading) == bytes }
-  claim if book.decode(text, max_edits) fails problem { problem is :word_in_doubt(_) }
+  claim book.decode_words(typed, max_edits) fails problem
+    and problem == if at < right.size - 2 { :broken_alternation(at) } else { :no_check_word }
+
+  bytes = bytes_of(book.decode_words(right, max_edits))
+  code = book.recognize(right, max_edits).0
+  heard = code.without(at)
+  prove book.are_read_as(typed, heard, max_edits)
+  frame.a_dropped_word_is_placed(book.seed, bytes, code, heard, at)
 }
 
 pub proof fn a_drop_in_a_text_is_placed_or_in_doubt(
@@ -259,7 +142,26 @@ pub proof fn a_drop_in_a_text_is_placed_or_in_doubt(
     and (problem is :word_in_doubt(_)
       or problem == if at < bytes.size - 1 { :broken_alternation(at) } else { :no_check_word })
 
-  a_dropped_word_is_placed(book.seed, bytes, heard, at)
+  frame.a_dropped_word_is_placed(book.seed, bytes, seal(book.seed, bytes), heard, at)
+}
+
+// The extra word may be a repeat, in the same spelling or another, or anything else at all.
+pub proof fn an_extra_word_in_a_list_is_refused(
+  book: Codebook,
+  right: [Str],
+  typed: [Str],
+  at: Size,
+  max_edits: Size,
+) {
+  require book.decode_words(right, max_edits) returns _
+  require at < typed.size and typed.without(at) == right
+
+  claim book.decode_words(typed, max_edits) fails _
+
+  // If it were accepted, then dropping the extra word would be refused.
+  if book.decode_words(typed, max_edits) returns _ {
+    a_drop_in_a_list_is_placed(book, typed, right, at, max_edits)
+  }
 }
 
 pub proof fn an_extra_word_in_a_text_is_refused(
@@ -274,6 +176,26 @@ pub proof fn an_extra_word_in_a_text_is_refused(
   require book.is_typed_as(heard, gaps.split(text), max_edits)
 
   claim book.decode(text, max_edits) fails _
+}
+
+pub proof fn a_swap_in_a_list_is_refused(
+  book: Codebook,
+  right: [Str],
+  typed: [Str],
+  at: Size,
+  max_edits: Size,
+) {
+  require book.decode_words(right, max_edits) returns _
+  require at + 1 < right.size
+  require typed == right.with_item_at(at, right[at + 1]).with_item_at(at + 1, right[at])
+
+  claim book.decode_words(typed, max_edits) fails _
+
+  bytes = bytes_of(book.decode_words(right, max_edits))
+  code = book.recognize(right, max_edits).0
+  heard = code.with_item_at(at, code[at + 1]).with_item_at(at + 1, code[at])
+  prove book.are_read_as(typed, heard, max_edits)
+  frame.swapped_neighbors_are_noticed(book.seed, bytes, code, heard, at)
 }
 
 pub proof fn a_swap_in_a_text_is_refused(
@@ -292,10 +214,50 @@ pub proof fn a_swap_in_a_text_is_refused(
 
   claim book.decode(text, max_edits) fails _
 
-  swapped_neighbors_are_noticed(book.seed, bytes, heard, at)
+  frame.swapped_neighbors_are_noticed(book.seed, bytes, code, heard, at)
 }
 
-// A comparison agrees with the reader, however many slips are allowed.
+// Whatever is typed in place of one word, and however it's mended, it never gives other bytes.
+pub proof fn one_word_cannot_change_the_bytes(
+  book: Codebook,
+  right: [Str],
+  typed: [Str],
+  at: Size,
+  max_edits: Size,
+) {
+  spec bytes = bytes_of(book.decode_words(right, max_edits))
+
+  require book.decode_words(right, max_edits) returns _
+  require at < right.size == typed.size and typed == right.with_item_at(at, typed[at])
+
+  claim if book.decode_words(typed, max_edits) returns reading { bytes_of(reading) == bytes }
+
+  if book.decode_words(typed, max_edits) returns _ {
+    (code, heard) = (book.recognize(right, max_edits).0, book.recognize(typed, max_edits).0)
+    prove every other, symbol in code {
+      if other != at { heard[other] == symbol }
+    } by {
+      spoken.a_word_is_read_in_one_way(book, right[other], symbol, heard[other], max_edits)
+    }
+
+    if heard[at] != code[at] {
+      frame.a_wrong_word_is_noticed(book.seed, bytes, code, heard, at)
+    }
+  }
+}
+
+// Rule 3. A mending is never a guess or a secret. `decode_words` claims `is_fair_reading`.
+
+// Rule 4. Pieces are joined exactly. `words_in` claims `are_made_of`.
+
+// Rule 5. The words are easy to tell apart. `Codebook.new` claims `is_selection`.
+
+// Rule 6. Both sides get the same lists. This is only tested, in selection.tests and
+// tests/building.tests.
+
+// Rule 7. Invisible characters don't count. This is only tested, in tests/pasting.tests.
+
+// Rule 8. A comparison agrees with the reader, however many slips are allowed.
 
 pub proof fn a_match_is_what_the_reader_returns(
   book: Codebook,
@@ -307,7 +269,7 @@ pub proof fn a_match_is_what_the_reader_returns(
   spec answer = book.compare_words(bytes, words, max_edits, max_slips)
 
   claim if book.decode_words(words, max_edits) returns reading {
-    if spoken.bytes_of(reading) == bytes {
+    if bytes_of(reading) == bytes {
       answer is :exact_match | :mended_match(_)
     } else {
       answer is :another_code(_)
@@ -344,51 +306,10 @@ pub proof fn a_text_is_compared_as_it_is_read(
   }
 
   claim (answer is :exact_match | :mended_match(_))
-    == (book.decode(text, max_edits) returns reading and spoken.bytes_of(reading) == bytes)
+    == (book.decode(text, max_edits) returns reading and bytes_of(reading) == bytes)
 }
 
-// The reader's laws for numbered words, and two that go further.
+// Rule 9. The slips are all that differs. `compare_words` claims `explains` and `needs_at_least`.
 
-pub proof fn bytes_come_back(seed: u8, bytes: [u8]) { claim open(seed, seal(seed, bytes)) == bytes }
-
-pub proof fn a_dropped_word_is_placed(seed: u8, bytes: [u8], heard: [Symbol], at: Size) {
-  require at <= bytes.size and heard == seal(seed, bytes).without(at)
-
-  claim if at < bytes.size - 1 {
-    open(seed, heard) fails :broken_alternation(found) and found == at
-  } else {
-    open(seed, heard) fails :no_check_word
-  }
-}
-
-// The extra word may be any at all, so this covers one that's repeated.
-pub proof fn an_extra_word_is_noticed(seed: u8, bytes: [u8], heard: [Symbol], at: Size) {
-  require at < heard.size and heard.without(at) == seal(seed, bytes)
-
-  claim open(seed, heard) fails _
-}
-
-pub proof fn swapped_neighbors_are_noticed(seed: u8, bytes: [u8], heard: [Symbol], at: Size) {
-  spec code = seal(seed, bytes)
-
-  require at < bytes.size
-  require heard == code.with_item_at(at, code[at + 1]).with_item_at(at + 1, code[at])
-
-  claim open(seed, heard) fails _
-}
-
-pub proof fn a_wrong_word_is_noticed(seed: u8, bytes: [u8], heard: [Symbol], at: Size) {
-  spec code = seal(seed, bytes)
-
-  require at < heard.size == code.size
-  require heard[at] != code[at] and heard == code.with_item_at(at, heard[at])
-
-  claim open(seed, heard) fails _
-
-  if open(seed, heard) returns other {
-    end = bytes.size - 1
-    if at < end {
-      frame.one_byte_changes_checksum(seed, bytes[..end], other[..end], at)
-    }
-  }
-}
+// Rule 10. No answer of a comparison spells out my code. `compare_words` claims that its mendings
+// are those of the heard words alone. Its messages are only tested, in tests/comparing.tests.

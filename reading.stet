@@ -25,6 +25,8 @@ pub fn Codebook.decode(self, text: Str, max_edits: Size = default_max_edits) -> 
     if @are_whole_words(gaps.split(text), frame.seal(@seed, bytes)) {
       succeeds and result is :exact(read) and read == bytes
     }
+  } by {
+    whole_words_stay_apart(self, gaps.split(text), frame.seal(@seed, bytes))
   }
 
   // Unless a word is in doubt, the text gives the bytes or the problem that the meant words do.
@@ -36,16 +38,19 @@ pub fn Codebook.decode(self, text: Str, max_edits: Size = default_max_edits) -> 
         succeeds and frame.is_code(meant, @seed, bytes_of(result))
       }
     }
+  } by {
+    words_are_as_meant_or_in_doubt(self, meant, gaps.split(text), found, max_edits)
   }
 
   // A doubt is told just when it's the first word that can't be read.
   claim every at: Size {
     (fails :word_in_doubt(told) and told == at)
       == (@is_first_unread(found, at, max_edits) and found[at] == in_doubt)
+  } by {
+    a_doubt_is_unknown(self, max_edits)
   }
 
   words = @words_in(text, max_edits)
-  proof the_found_words_are_the_typed_ones(self, gaps.split(text), words, max_edits)
 
   // To `decode_words`, a run in doubt is an unknown word. So it's reported in the same turn as one:
   // after any earlier word that can't be read, and before a break in the alternation.
@@ -96,7 +101,7 @@ pub fn Codebook.decode_words(self, words: [Str], max_edits: Size = default_max_e
 }
 
 // Reads each word, with no thought for their order, and stops at the first that can't be read.
-fn Codebook.recognize(self, words: [Str], max_edits: Size) -> (List<Symbol>, List<Mending>)
+internal fn Codebook.recognize(self, words: [Str], max_edits: Size) -> (List<Symbol>, List<Mending>)
     fails Problem {
   claim every meant: List<Symbol> {
     if @are_whole_words(words, meant) { succeeds and result.0 == meant and result.1.is_empty() }
@@ -147,7 +152,16 @@ fn Codebook.read_word(
   spec letters = letters_of(words[at])
 
   claim succeeds == @is_readable(letters, max_edits)
-  claim if succeeds { @is_read_as(words[at], result, max_edits) }
+  claim every symbol: Symbol {
+    @is_read_as(words[at], symbol, max_edits) == (succeeds and result == symbol)
+  }
+
+  claim every symbol: Symbol {
+    if words[at] == @word_for(symbol).spelling {
+      succeeds and result == symbol and mendings.size == (old mendings).size
+    }
+  }
+
   claim if fails Unread { candidates } {
     candidates.size != 1 and lookup.are_the_candidates(@entries, letters, max_edits, candidates)
   }

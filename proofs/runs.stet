@@ -1,32 +1,6 @@
 // Why the runs of a text are the words that were meant, up to the first that's in doubt.
 part of spoken
 
-// This is all that `decode` needs to know of the words that it found.
-proof fn the_found_words_are_the_typed_ones(
-  book: Codebook,
-  pieces: [Str],
-  words: [Str],
-  max_edits: Size,
-) {
-  require book.are_made_of(words, pieces, pieces.size, max_edits)
-
-  claim not book.is_readable(letters_of(in_doubt), max_edits)
-  claim every meant: List<Symbol> {
-    if book.is_typed_as(meant, pieces, max_edits) {
-      book.are_meant_or_in_doubt(words, meant, max_edits)
-    }
-  } by {
-    runs_are_the_meant_words(book, meant, pieces, pieces.size, words, pieces.size, max_edits)
-  }
-
-  // Whole words make no runs.
-  claim every meant: List<Symbol> {
-    if book.are_whole_words(pieces, meant) {
-      every at in 1..pieces.size { not book.are_linked(pieces[at - 1], pieces[at]) }
-    }
-  }
-}
-
 // A word's two pieces are always in one run. So a run of two that isn't one word is two words of a
 // piece each, which are both read on their own, and that puts it in doubt.
 //
@@ -100,4 +74,29 @@ spec fn Codebook.are_meant_or_in_doubt(
   } else {
     @are_read_as(words, meant, max_edits)
   }
+}
+
+proof fn words_are_as_meant_or_in_doubt(
+  book: Codebook,
+  meant: [Symbol],
+  pieces: [Str],
+  words: [Str],
+  max_edits: Size,
+) {
+  require book.is_typed_as(meant, pieces, max_edits)
+  require book.are_made_of(words, pieces, pieces.size, max_edits)
+
+  claim book.are_meant_or_in_doubt(words, meant, max_edits)
+
+  runs_are_the_meant_words(book, meant, pieces, pieces.size, words, pieces.size, max_edits)
+}
+
+proof fn a_doubt_is_unknown(book: Codebook, max_edits: Size) {
+  claim letters_of(in_doubt).size == 0 and not book.is_readable(letters_of(in_doubt), max_edits)
+}
+
+proof fn whole_words_stay_apart(book: Codebook, pieces: [Str], meant: [Symbol]) {
+  require book.are_whole_words(pieces, meant)
+
+  claim every at in 1..pieces.size { not book.are_linked(pieces[at - 1], pieces[at]) }
 }
