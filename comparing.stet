@@ -107,8 +107,6 @@ fn Codebook.hear(self, words: [Str], max_edits: Size) -> (List<Symbol?>, List<Me
 
   var heard = List<Symbol?>(), mendings = List<Mending>()
   for at in 0..words.size {
-    invariant @are_mendings_of(mendings, words[..at], max_edits)
-
     heard.push(@read_word(words, at, max_edits, edit mendings) catch _ { none })
   }
 

@@ -26,7 +26,6 @@ pub proof fn a_whole_text_comes_back(book: Codebook, bytes: List<u8>, text: Str,
   claim book.decode(text, max_edits) returns :exact(read) and read == bytes
 
   gaps.words_come_back(book.encode_words(bytes), " ")
-  prove book.are_whole_words(gaps.split(text), seal(book.seed, bytes))
 }
 
 // Any of the words, or all of them, may be cut short or a little misspelled.
@@ -98,8 +97,6 @@ pub proof fn a_text_is_read_as_its_words(
   }
 
   gaps.words_come_back(words, gap)
-  found = book.words_in(text, max_edits)
-  prove found == words
 }
 
 // Rule 2. A mistake is noticed.

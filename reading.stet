@@ -122,6 +122,11 @@ internal fn Codebook.recognize(self, words: [Str], max_edits: Size) -> (List<Sym
 
   var symbols = List<Symbol>(), mendings = List<Mending>()
   for at in 0..words.size {
+    // The words so far are read,
+    invariant symbols.size == at
+      and every earlier, symbol in symbols { @is_read_as(words[earlier], symbol, max_edits) }
+
+    // and their mendings are listed.
     invariant @are_mendings_of(mendings, words[..at], max_edits)
 
     symbol = @read_word(words, at, max_edits, edit mendings) catch Unread { candidates } {
@@ -199,5 +204,11 @@ pub fn Codebook.completions(self, typed: Str) -> List<Text> {
 }
 
 fn Codebook.spellings_at(self, indexes: [Size]) -> List<Text> {
+  claim result.size == indexes.size
+  claim every index in indexes { result.has(@entries[index].spelling) }
+  claim every spelling in result {
+    any index in indexes { spelling == @entries[index].spelling }
+  }
+
   indexes.map(index => @entries[index].spelling)
 }

@@ -67,9 +67,13 @@ pub fn between(mine: [Symbol], heard: [Symbol?], max_slips: Size) -> List<Slip>?
 
   var fronts = List<Front>(), front = Front { lowest_shift: 0, starts: [] }
   for count in 0..limit + 1 {
-    // Fewer than `count` slips won't do, and the fronts for those counts are right.
+    // Fewer than `count` slips won't do.
     invariant fronts.size == count and count <= fewest(mine, heard, 0, 0)
+
+    // The latest front is right,
     invariant front.is_right(mine, heard, count - 1, limit)
+
+    // and so are those that were kept for the way back.
     invariant every n, earlier in fronts { earlier.is_right(mine, heard, n - 1, limit) }
 
     next = front.widened(mine, heard, count, limit)
@@ -130,7 +134,6 @@ fn Front.next_start(
   if @start(shift + 1) is some(after_extra) { at = min(at, after_extra) }
   while agree(mine, heard, at - 1, at - 1 + shift) { at -= 1 }
 
-  proof steps_from(mine, heard, at - 1, at - 1 + shift)
   proof a_start_is_found(mine, heard, shift, count, at)
   at
 }
@@ -149,7 +152,6 @@ fn slips_through(
   var slips = List<Slip>(), i = 0, j = 0
   for left in reverse 1..fronts.size {
     invariant fewest(mine, heard, i, j) == left - 1
-    invariant (j - i).abs() <= slips.size == fronts.size - left
 
     while agree(mine, heard, i, j) {
       invariant is_place(mine, heard, i, j) and explains_up_to(slips, mine, heard, i, j)

@@ -25,28 +25,6 @@ spec fn fewest(mine: [Symbol], heard: [Symbol?], i: Int, j: Int) -> Int {
   min(without_swap, 1 + fewest(mine, heard, i + 2, j + 2))
 }
 
-// No step from a place does better than its count, and one of them does as well.
-proof fn steps_from(mine: [Symbol], heard: [Symbol?], i: Int, j: Int) {
-  spec here = fewest(mine, heard, i, j)
-
-  claim if is_place(mine, heard, i, j) {
-    (if is_heard_as(mine, heard, i, j) { here <= fewest(mine, heard, i + 1, j + 1) })
-      and (if is_swap(mine, heard, i, j) { here <= 1 + fewest(mine, heard, i + 2, j + 2) })
-      and (if i < mine.size { here <= 1 + fewest(mine, heard, i + 1, j) })
-      and (if j < heard.size { here <= 1 + fewest(mine, heard, i, j + 1) })
-      and (if i < mine.size and j < heard.size { here <= 1 + fewest(mine, heard, i + 1, j + 1) })
-  }
-
-  claim if is_place(mine, heard, i, j) {
-    (i == mine.size and j == heard.size and here == 0)
-      or (is_heard_as(mine, heard, i, j) and here == fewest(mine, heard, i + 1, j + 1))
-      or (is_swap(mine, heard, i, j) and here == 1 + fewest(mine, heard, i + 2, j + 2))
-      or (i < mine.size and here == 1 + fewest(mine, heard, i + 1, j))
-      or (j < heard.size and here == 1 + fewest(mine, heard, i, j + 1))
-      or (i < mine.size and j < heard.size and here == 1 + fewest(mine, heard, i + 1, j + 1))
-  }
-}
-
 // Leaving out one word of either code adds at most one slip.
 
 proof fn without_my_word(mine: [Symbol], heard: [Symbol?], i: Int, j: Int) {

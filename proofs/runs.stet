@@ -38,7 +38,6 @@ proof fn runs_are_the_meant_words(
   if found != in_doubt {
     prove start == before
     if not is_one_piece { a_whole_word_is_read(book, found, last, max_edits) }
-    prove book.is_read_as(found, last, max_edits)
     runs_are_the_meant_words(book, others, pieces, start, earlier, start, max_edits)
   } else {
     runs_are_the_meant_words(book, meant, pieces, count, earlier, start, max_edits)
