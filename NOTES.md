@@ -7,16 +7,17 @@
    There are two limits.
    - A word that's split into two listed words is two words. That takes a listed word that begins
      with a combining mark or the end of a Korean syllable.
-   - A cut between two marks doesn't win over another word, even one that it would be mended to. It's
-     then a mistake like any other: one is refused, but two can pass the check.
-2. **A mistake is noticed.** If I drop a word, repeat one or swap two neighbors, the code is refused.
-   That includes the check word, and each way of typing in rule 1, within the same two limits. The
-   reader tells me where a word went missing, unless a word is in doubt, as it is if the pieces
-   around the missing one spell a listed word. Then I'm told of the doubt.
+   - A cut between two marks doesn't win over another word, even one that it would be mended to.
+     It's then a mistake like any other: one is refused, but two can pass the check.
+2. **A mistake is noticed.** If I drop a word, repeat one or swap two neighbors, the code is
+   refused. That includes the check word, and each way of typing in rule 1, within the same two
+   limits. The reader tells me where a word went missing, unless a word is in doubt, as it is if the
+   pieces around the missing one spell a listed word. Then I'm told of the doubt.
 3. **A mending is never a guess or a secret.** My misspelling is mended only when a single word is
    closest, and never without my being told. A word that I typed right, in full or cut short, is
    never reported as mended, unless it's cut between two marks and another word wins, as in rule 1.
-4. **Pieces are joined exactly.** A word that's read from two pieces is just what they spell together.
+4. **Pieces are joined exactly.** A word that's read from two pieces is just what they spell
+   together.
 5. **The words are easy to tell apart.** No two words in the lists start alike or are spelled nearly
    alike, and all are from my vocabulary.
 6. **Both sides get the same lists** from the same vocabulary, whether or not it was saved with a
@@ -32,31 +33,17 @@
     what was heard alone.
 
 ## Other rules that a user would notice
-- The check word comes from the *same* list as the word before it. If it took the next turn, a code
-  that lost its last word would still alternate, and 1 in 256 of those would pass the check.
-- Openings are unique across both lists together. Neither list has its own part of the alphabet.
-- A small misspelling is up to two edits, unless the caller says otherwise, and fewer than half of
-  the word's letters.
-- Words may be separated by whitespace, hyphens, commas or periods, of any script. Outside ASCII, so
-  may dashes and most other punctuation, but not brackets or quotation marks.
+- Neither list has its own part of the alphabet.
+- Outside ASCII, most punctuation separates words, but brackets and quotation marks don't.
 - A mending quotes the word as it was typed, with any invisible characters.
-- Case doesn't count, but accents do: a missing accent is one edit. Case follows Unicode's default
-  rules, so Turkish I typed for ı, or İ for i, is an edit too.
-- Any start that only one word has is an abbreviation, even if it's under three letters.
-- A word's first letters are read as an abbreviation, and never mended into another word. A
-  misspelled abbreviation is compared with whole words only, so it's usually refused.
+- Case follows Unicode's default rules, so Turkish I typed for ı, or İ for i, is an edit.
+- A misspelled abbreviation is compared with whole words only, so it's usually refused.
 - Mending searches both lists, and neither the alternation nor the check word breaks a tie.
 - If a misspelling is small for any of the closest words, they're all offered as ambiguous. If it's
-  small for none, the word is unknown, even where it would be small for a longer word that's farther.
-- Only the first problem is reported, without the mendings that came before it.
-- No bytes are spelled as one word, the last of the second list. No words at all are refused.
-- A vocabulary's entries are trimmed of whitespace and byte order marks (U+FEFF), in any mix. Those
-  that then have an invisible character, anything else but letters and their marks, or fewer letters
-  than `opening_size` or `min_distance`, are passed over.
-- A comparison places a missing word only within the slips that I allow. "Too different" is a
-  refusal: it accepts no word, and so has no positions and no mendings.
-- "Another code" doesn't give that code's bytes. The reader does.
+  small for none, the word is unknown, even where it would be small for a longer word that's
+  farther.
+- A problem is reported without the mendings that came before it.
+- The code for no bytes is the last word of the second list. No words at all are refused.
 - A slip's message counts the heard words, since those are what the speaker can find again. For a
   missing word it counts mine. An answer's message says which heard words were mended.
-- Messages quote no words, since a code may be a secret.
 - Which words are picked, and the check word, are a format: changing either breaks existing codes.
